@@ -1,0 +1,121 @@
+// What the detective can do tomorrow, and what comes of it. Each action returns its story, which is
+// told as it happens, and again in the closing report.
+import ./house { House }
+import ./manor { Item, Room, Spot }
+
+pub type Action = go(Room) | pick_up(Item) | drop(Item) | put(Item, Spot) | unlock_safe
+
+pub data Refusal { reason: Text }
+
+pub fn perform(edit house: House, action: Action) -> Text {
+  match action {
+    :go(room) => go(edit house, room)
+    :pick_up(item) => pick_up(edit house, item)
+    :drop(item) => drop(edit house, item)
+    :put(item, spot) => put(edit house, item, spot)
+    :unlock_safe => unlock_safe(edit house)
+  }
+}
+
+fn refusal(reason: Str) -> Refusal { Refusal { reason } }
+
+fn need_spot(house: House, spot: Spot) {
+  if spot.room != house.here {
+    fail refusal("You'd have to be in the {spot.room.name} for that.")
+  }
+}
+
+fn need_item(house: House, item: Item) {
+  if not house.is_at_hand(item) { fail missing(house, item) }
+}
+
+fn missing(house: House, item: Item) -> Refusal {
+  refusal(match house.place_of(item) {
+    :carried => "You already have the {item.name}."
+    :loose(room) => "The {item.name} is in the {room.name}."
+    :inside(spot) => "The {item.name} is {spot.preposition} the {spot.noun}."
+  })
+}
+
+fn need_access(house: House, nook: Spot) {
+  if nook == :safe and not house.is_safe_unlocked {
+    fail refusal(
+      "The safe is locked. You could OPEN it with the key, or less nicely with the poker."
+    )
+  }
+}
+
+fn go(edit house: House, room: Room) -> Text {
+  if room == house.here { fail refusal("You're in the {room.name} already.") }
+  if not house.here.adjoins(room) {
+    route = house.here.route_to(room).map(step => step.name).join(", then ")
+    fail refusal("One room at a time, since every step may leave a mark: {route}.")
+  }
+
+  house.here = room
+  "You walk into the {room.name}."
+}
+
+fn pick_up(edit house: House, item: Item) -> Text {
+  story = match house.place_of(item) {
+    :loose(room) if room == house.here => "You pick up the {item.name}."
+    :inside(nook) if nook.room == house.here => {
+      need_access(house, nook)
+      "You help yourself to the {item.name} {nook.preposition} the {nook.noun}."
+    }
+    else => fail missing(house, item)
+  }
+
+  house.move(item, :carried)
+  story
+}
+
+fn drop(edit house: House, item: Item) -> Text {
+  if house.place_of(item) != :carried { fail refusal("You aren't carrying the {item.name}.") }
+  house.move(item, :loose(house.here))
+  "You put down the {item.name}."
+}
+
+fn put(edit house: House, item: Item, spot: Spot) -> Text {
+  need_spot(house, spot)
+  if spot.kind == :floor { return drop(edit house, item) }
+  need_item(house, item)
+  if spot.kind != :nook { fail refusal("The {spot.noun} is no place to keep things.") }
+  need_access(house, spot)
+  if house.trace(spot) is :holding(other) {
+    fail refusal(
+      "The {other.name} is {spot.preposition} the {spot.noun}, and there's only room for one."
+    )
+  }
+
+  house.move(item, :inside(spot))
+  story = "You put the {item.name} {spot.preposition} the {spot.noun}"
+  if item == :cat { "{story}. He thinks it over, and falls asleep." } else { story + manner(spot) }
+}
+
+table manner(nook: Spot) -> Str {
+  :doormat   => ", where nobody would ever think to look."
+  :safe      => ", as one does with valuables."
+  :piano     => ", at the cost of most of B flat."
+  :fireplace => ", and wedge it well up the flue."
+  :teapot    => ", and leave it to steep."
+  :bath      => ", and look tactfully away."
+  :pond      => ". The goldfish ask no questions."
+  :statue    => ". It rather suits him."
+  else       => "."
+}
+
+fn unlock_safe(edit house: House) -> Text {
+  need_spot(house, :safe)
+  if house.is_safe_unlocked { fail refusal("The safe is unlocked already.") }
+  story = if house.is_at_hand(:key) {
+    "You unlock the safe with the key."
+  } else if house.is_at_hand(:poker) {
+    "You reason with the safe, using the poker, until the lock gives way."
+  } else {
+    fail refusal("You'd need the key, or else the poker.")
+  }
+
+  house.is_safe_unlocked = true
+  story
+}

@@ -1,0 +1,29 @@
+// The state of the house at one moment of tomorrow.
+import ./manor { Item, Place, Room, Spot }
+
+// All that can be learned by examining one spot. It never says how the spot came to be that way.
+pub type Trace = plain | holding(Item)
+
+pub data House {
+  here: Room = :hall,
+  places: List<Place> = Item.all.map(item => item.home),
+  is_safe_unlocked: Bool = false,
+} where places.size == Item.all.size
+
+pub fn House.place_of(self, item: Item) -> Place { @places[Int(item)] }
+
+pub fn House.move(edit self, item: Item, place: Place) { @places[Int(item)] = place }
+
+pub fn House.items_at(self, place: Place) -> List<Item> {
+  Item.all.filter(item => @place_of(item) == place)
+}
+
+// An item can be used if it's carried, or lying in the same room.
+pub fn House.is_at_hand(self, item: Item) -> Bool {
+  place = @place_of(item)
+  place == :carried or place == :loose(@here)
+}
+
+pub fn House.trace(self, spot: Spot) -> Trace {
+  if @items_at(:inside(spot)).first() is some(item) { :holding(item) } else { :plain }
+}
