@@ -1,9 +1,23 @@
 // What the detective can do tomorrow, and what comes of it. Each action returns its story, which is
 // told as it happens, and again in the closing report.
-import ./house { House }
-import ./manor { Item, Room, Spot }
+part messes
 
-pub type Action = go(Room) | pick_up(Item) | drop(Item) | put(Item, Spot) | unlock_safe
+import ./house { House, Soles }
+import ./manor { Item, Room, Spot, Stain }
+
+pub type Action =
+  | go(Room)
+  | pick_up(Item)
+  | drop(Item)
+  | put(Item, Spot)
+  | unlock_safe
+  | step_in(Spot)
+  | dance
+  | wipe_feet
+  | run_bath
+  | daub(Item, Spot)
+  | write(Text, Item)
+  | clean(Spot)
 
 pub data Refusal { reason: Text }
 
@@ -14,6 +28,13 @@ pub fn perform(edit house: House, action: Action) -> Text {
     :drop(item) => drop(edit house, item)
     :put(item, spot) => put(edit house, item, spot)
     :unlock_safe => unlock_safe(edit house)
+    :step_in(spot) => step_in(edit house, spot)
+    :dance => dance(edit house)
+    :wipe_feet => wipe_feet(edit house)
+    :run_bath => run_bath(edit house)
+    :daub(item, spot) => daub(edit house, item, spot)
+    :write(message, item) => write(edit house, message, item)
+    :clean(spot) => clean(edit house, spot)
   }
 }
 
@@ -53,7 +74,12 @@ fn go(edit house: House, room: Room) -> Text {
   }
 
   house.here = room
-  "You walk into the {room.name}."
+  if house.trace(room.floor) is :spill(stain) {
+    house.soles = Soles { stain }
+    return "You walk into the {room.name}, and straight through the spilt {stain.name}."
+  }
+
+  "You walk into the {room.name}{tread(edit house)}"
 }
 
 fn pick_up(edit house: House, item: Item) -> Text {

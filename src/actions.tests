@@ -48,3 +48,44 @@ test "no item is ever hidden behind another, or in what isn't a nook" (actions: 
     }
   }
 }
+
+const to_the_garden: List<Action> = [:go(:kitchen), :go(:garden)]
+
+test "wet shoes mark the next two floors, and no more" {
+  house = after(to_the_garden + [:step_in(:pond), :go(:parlour), :go(:hall), :go(:study)])
+  expect house.trace(:garden_path) == :plain
+  expect house.trace(:parlour_floor) == :footprints(:water)
+  expect house.trace(:hall_floor) == :footprints(:water)
+  expect house.trace(:study_floor) == :plain
+}
+
+test "wiped shoes leave nothing" {
+  house = after(to_the_garden + [:step_in(:pond), :wipe_feet, :go(:parlour)])
+  expect house.trace(:parlour_floor) == :plain
+}
+
+test "a spill outlasts a walk through it, but not a dance" {
+  walk: List<Action> = [:go(:study), :daub(:ink, :study_floor), :wipe_feet, :go(:hall), :go(:study)]
+  expect after(walk).trace(:study_floor) == :spill(:ink)
+  expect after(walk).soles == Soles { stain: :ink }
+  expect after(walk + [:dance]).trace(:study_floor) == :footprints(:ink)
+}
+
+test "cleaning takes the mop" {
+  flood: List<Action> = [:go(:bathroom), :run_bath]
+  expect after(flood + [:clean(:bathroom_floor)]).trace(:bathroom_floor) == :plain
+  expect after(flood + [:go(:hall), :clean(:hall_floor)]) fails Refusal { .. }
+}
+
+test "the portrait takes a moustache, and the mirror a message that rinses off" {
+  expect after([:go(:study), :daub(:ink, :portrait)]).trace(:portrait) == :moustache(:ink)
+  note: List<Action> = [
+    :go(:kitchen),
+    :pick_up(:jam),
+    :go(:hall),
+    :go(:bathroom),
+    :write("BOO", :jam),
+  ]
+  expect after(note).trace(:mirror) == :writing("BOO", :jam)
+  expect after(note + [:daub(:jug, :mirror)]).trace(:mirror) == :plain
+}

@@ -1,14 +1,27 @@
 // The state of the house at one moment of tomorrow.
-import ./manor { Item, Place, Room, Spot }
+import ./manor { Item, Place, Room, Spot, Stain }
 
 // All that can be learned by examining one spot. It never says how the spot came to be that way.
-pub type Trace = plain | holding(Item)
+pub type Trace =
+  | plain
+  | holding(Item)
+  | footprints(Stain)
+  | spill(Stain)
+  | moustache(Stain)
+  | writing(Text, Stain)
+
+// How many floors a pair of freshly dirtied shoes will mark.
+pub const fresh_floors = 2
+
+pub data Soles { stain: Stain, floors_left: Int = fresh_floors }
 
 pub data House {
   here: Room = :hall,
   places: List<Place> = Item.all.map(item => item.home),
+  marks: List<Trace> = List.filled(Spot.all.size, Trace.plain),
+  soles: Soles? = none,
   is_safe_unlocked: Bool = false,
-} where places.size == Item.all.size
+} where places.size == Item.all.size and marks.size == Spot.all.size
 
 pub fn House.place_of(self, item: Item) -> Place { @places[Int(item)] }
 
@@ -25,5 +38,7 @@ pub fn House.is_at_hand(self, item: Item) -> Bool {
 }
 
 pub fn House.trace(self, spot: Spot) -> Trace {
-  if @items_at(:inside(spot)).first() is some(item) { :holding(item) } else { :plain }
+  if @items_at(:inside(spot)).first() is some(item) { :holding(item) } else { @marks[Int(spot)] }
 }
+
+pub fn House.mark(edit self, spot: Spot, take trace: Trace) { @marks[Int(spot)] = trace }

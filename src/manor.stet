@@ -83,20 +83,30 @@ pub table Spot   | room: Room | kind: Kind | noun: Str = name | preposition: Str
 
 pub type Place = carried | loose(Room) | inside(Spot)
 
-pub table Item | home: Place {
+pub table Stain | adjective: Str {
+  water         | "wet"
+  mud           | "muddy"
+  flour         | "floury"
+  ink           | "inky"
+  jam           | "jammy"
+  soot          | "sooty"
+}
+
+// An item with a stain never runs out of it, so no clue is lost for lack of jam.
+pub table Item | home: Place       | stain: Stain? = none {
   key          | :loose(:hall)
   hat          | :loose(:hall)
   ruby         | :inside(:safe)
-  ink          | :loose(:study)
+  ink          | :loose(:study)    | :ink
   poker        | :loose(:parlour)
-  coal         | :loose(:parlour)
-  flour        | :loose(:kitchen)
-  jam          | :loose(:kitchen)
+  coal         | :loose(:parlour)  | :soot
+  flour        | :loose(:kitchen)  | :flour
+  jam          | :loose(:kitchen)  | :jam
   kipper       | :loose(:kitchen)
   cat          | :loose(:kitchen)
   mop          | :loose(:bathroom)
-  jug          | :loose(:bathroom)
+  jug          | :loose(:bathroom) | :water
   duck         | :loose(:bathroom)
-  flowerpot    | :loose(:garden)
+  flowerpot    | :loose(:garden)   | :mud
   gnome        | :loose(:garden)
 }
