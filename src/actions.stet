@@ -1,7 +1,8 @@
 // What the detective can do tomorrow, and what comes of it. Each action returns its story, which is
 // told as it happens, and again in the closing report.
-part messes
+part messes, damage
 
+import ./hours { Dial }
 import ./house { House, Soles }
 import ./manor { Item, Room, Spot, Stain }
 
@@ -18,6 +19,15 @@ pub type Action =
   | daub(Item, Spot)
   | write(Text, Item)
   | clean(Spot)
+  | hit(Spot, Item?)
+  | throw(Item, Spot)
+  | sing
+  | play_piano
+  | eat_cake
+  | feed_cat
+  | stop_clock
+  | set_clock(Dial)
+  | wind_clock
 
 pub data Refusal { reason: Text }
 
@@ -35,6 +45,15 @@ pub fn perform(edit house: House, action: Action) -> Text {
     :daub(item, spot) => daub(edit house, item, spot)
     :write(message, item) => write(edit house, message, item)
     :clean(spot) => clean(edit house, spot)
+    :hit(spot, weapon) => hit(edit house, spot, weapon)
+    :throw(item, spot) => throw(edit house, item, spot)
+    :sing => sing(edit house)
+    :play_piano => play_piano(edit house)
+    :eat_cake => eat_cake(edit house)
+    :feed_cat => feed_cat(edit house)
+    :stop_clock => stop_clock(edit house)
+    :set_clock(dial) => set_clock(edit house, dial)
+    :wind_clock => wind_clock(edit house)
   }
 }
 
@@ -106,6 +125,11 @@ fn put(edit house: House, item: Item, spot: Spot) -> Text {
   need_spot(house, spot)
   if spot.kind == :floor { return drop(edit house, item) }
   need_item(house, item)
+  if spot.kind == :soft {
+    house.move(item, :loose(house.here))
+    return "You set the {item.name} down on the {spot.noun}. {strike(edit house, spot)}"
+  }
+
   if spot.kind != :nook { fail refusal("The {spot.noun} is no place to keep things.") }
   need_access(house, spot)
   if house.trace(spot) is :holding(other) {

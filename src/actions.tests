@@ -89,3 +89,50 @@ test "the portrait takes a moustache, and the mirror a message that rinses off" 
   expect after(note).trace(:mirror) == :writing("BOO", :jam)
   expect after(note + [:daub(:jug, :mirror)]).trace(:mirror) == :plain
 }
+
+test "there are many ways to break a vase" {
+  way: List<Action> = each(
+    [:go(:parlour), :hit(:vase, none)],
+    [:go(:parlour), :hit(:vase, :poker)],
+    [:go(:parlour), :throw(:coal, :vase)],
+    [:go(:parlour), :sing],
+    [:pick_up(:hat), :go(:parlour), :put(:hat, :piano), :play_piano],
+    [
+      :go(:kitchen),
+      :pick_up(:cat),
+      :pick_up(:kipper),
+      :go(:garden),
+      :go(:parlour),
+      :throw(:kipper, :vase),
+    ],
+  )
+
+  expect after(way).trace(:vase) == :ruined
+}
+
+test "a hat doesn't break a vase, but does squash a cake" {
+  expect after([:pick_up(:hat), :go(:parlour), :throw(:hat, :vase)]).trace(:vase) == :plain
+  expect after([:pick_up(:hat), :go(:kitchen), :throw(:hat, :cake)]).trace(:cake) == :ruined
+}
+
+test "a throw can leave the same trace as careful work" {
+  expect after([:go(:study), :throw(:ink, :portrait)]).trace(:portrait) == :moustache(:ink)
+  expect after([:go(:study), :throw(:ink, :study_floor)]).trace(:study_floor) == :spill(:ink)
+  expect after([:throw(:hat, :doormat)]).trace(:doormat) == :holding(:hat)
+}
+
+test "the clock stops at the present time, and only the key moves its hands" {
+  expect after([:stop_clock]).trace(:clock) == :stopped(9 * 60)
+  expect after([:set_clock(75), :hit(:clock, none)]).trace(:clock) == :stopped(75)
+  expect after([:stop_clock, :wind_clock]).trace(:clock) == :plain
+  expect after([:put(:key, :doormat), :set_clock(75)]) fails Refusal { .. }
+}
+
+test "what's ruined stays ruined" (actions: List<Action>) {
+  var house = after([:go(:bathroom), :sing])
+  for action in actions {
+    _ = perform(edit house, action) catch _ { continue }
+  }
+
+  expect house.trace(:mirror) == :ruined
+}

@@ -1,4 +1,5 @@
 // The state of the house at one moment of tomorrow.
+import ./hours { Dial, Time }
 import ./manor { Item, Place, Room, Spot, Stain }
 
 // All that can be learned by examining one spot. It never says how the spot came to be that way.
@@ -9,6 +10,9 @@ pub type Trace =
   | spill(Stain)
   | moustache(Stain)
   | writing(Text, Stain)
+  | stopped(Dial)
+  | ruined
+  | nibbled
 
 // How many floors a pair of freshly dirtied shoes will mark.
 pub const fresh_floors = 2
@@ -16,6 +20,7 @@ pub const fresh_floors = 2
 pub data Soles { stain: Stain, floors_left: Int = fresh_floors }
 
 pub data House {
+  now: Time = hours.morning,
   here: Room = :hall,
   places: List<Place> = Item.all.map(item => item.home),
   marks: List<Trace> = List.filled(Spot.all.size, Trace.plain),

@@ -53,7 +53,7 @@ pub fn Room.route_to(self, goal: Room) -> List<Room> {
 
 pub fn Room.spots(self) -> List<Spot> { Spot.all.filter(spot => spot.room == self) }
 
-// A nook has room for one item.
+// A nook has room for one item. Glass is ruined by something hard, and what's soft by anything.
 pub type Kind = floor | nook | clock | portrait | glass | soft
 
 // A spot is a detail of the house that can bear a trace, and so can become a clue.
@@ -93,20 +93,20 @@ pub table Stain | adjective: Str {
 }
 
 // An item with a stain never runs out of it, so no clue is lost for lack of jam.
-pub table Item | home: Place       | stain: Stain? = none {
-  key          | :loose(:hall)
-  hat          | :loose(:hall)
-  ruby         | :inside(:safe)
-  ink          | :loose(:study)    | :ink
-  poker        | :loose(:parlour)
-  coal         | :loose(:parlour)  | :soot
-  flour        | :loose(:kitchen)  | :flour
-  jam          | :loose(:kitchen)  | :jam
-  kipper       | :loose(:kitchen)
-  cat          | :loose(:kitchen)
-  mop          | :loose(:bathroom)
-  jug          | :loose(:bathroom) | :water
-  duck         | :loose(:bathroom)
-  flowerpot    | :loose(:garden)   | :mud
-  gnome        | :loose(:garden)
+pub table Item | home: Place       | is_hard: Bool | stain: Stain? = none {
+  key          | :loose(:hall)     | false
+  hat          | :loose(:hall)     | false
+  ruby         | :inside(:safe)    | true
+  ink          | :loose(:study)    | true          | :ink
+  poker        | :loose(:parlour)  | true
+  coal         | :loose(:parlour)  | true          | :soot
+  flour        | :loose(:kitchen)  | false         | :flour
+  jam          | :loose(:kitchen)  | true          | :jam
+  kipper       | :loose(:kitchen)  | false
+  cat          | :loose(:kitchen)  | false
+  mop          | :loose(:bathroom) | true
+  jug          | :loose(:bathroom) | true          | :water
+  duck         | :loose(:bathroom) | false
+  flowerpot    | :loose(:garden)   | true          | :mud
+  gnome        | :loose(:garden)   | true
 }

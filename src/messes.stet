@@ -37,6 +37,18 @@ fn step_in(edit house: House, spot: Spot) -> Text {
     :fireplace =>
       soil(edit house, :soot, "You stand in the fireplace, like an early Father Christmas")
     :doormat => wipe_feet(edit house)
+    :begonias => {
+      house.mark(spot, :ruined)
+      soil(edit house, :mud, "You march up and down in the begonias until they lie flat")
+    }
+    :cake => {
+      house.mark(spot, :ruined)
+      soil(
+        edit house,
+        :jam,
+        "You climb on the table and get into the cake, which has a jam filling",
+      )
+    }
     else => {
       :spill(stain) = house.trace(spot) else fail refusal("Standing there would achieve nothing.")
       soil(edit house, stain, "You paddle in the spilt {stain.name}")
@@ -92,6 +104,7 @@ fn write(edit house: House, message: Str, item: Item) -> Text {
   need_spot(house, :mirror)
   need_item(house, item)
   stain = stain_of(item)
+  if house.trace(:mirror) == :ruined { fail refusal("There isn't enough of the mirror left.") }
   if stain == :water { fail refusal("Water would dry before anyone read it.") }
   house.mark(:mirror, :writing(message, stain))
   "You write {message} on the mirror in {stain.name}, in your most sinister handwriting."
