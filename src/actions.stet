@@ -2,7 +2,7 @@
 // told as it happens, and again in the closing report.
 part messes, damage
 
-import ./hours { Dial }
+import ./hours { Dial, Time }
 import ./house { House, Soles }
 import ./manor { Item, Room, Spot, Stain }
 
@@ -28,6 +28,7 @@ pub type Action =
   | stop_clock
   | set_clock(Dial)
   | wind_clock
+  | wait_until(Time)
 
 pub data Refusal { reason: Text }
 
@@ -54,6 +55,7 @@ pub fn perform(edit house: House, action: Action) -> Text {
     :stop_clock => stop_clock(edit house)
     :set_clock(dial) => set_clock(edit house, dial)
     :wind_clock => wind_clock(edit house)
+    :wait_until(time) => wait_until(house, time)
   }
 }
 
@@ -83,6 +85,12 @@ fn need_access(house: House, nook: Spot) {
       "The safe is locked. You could OPEN it with the key, or less nicely with the poker."
     )
   }
+}
+
+// The day moves the time on, as it does after any other action.
+fn wait_until(house: House, time: Time) -> Text {
+  if time <= house.now { fail refusal("It's {hours.text(house.now)} already.") }
+  "You stand about, looking shrewd, until {hours.text(time)}."
 }
 
 fn go(edit house: House, room: Room) -> Text {

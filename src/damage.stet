@@ -139,3 +139,27 @@ fn wind_clock(edit house: House) -> Text {
   house.mark(:clock, :plain)
   "You wind the clock and put it right, and it ticks on as if nothing had happened."
 }
+
+table prey(room: Room) -> (Spot, Str) {
+  :hall     => (:clock, "goes for a ride on the pendulum")
+  :study    => (:window, "sees a pigeon, but not the window")
+  :parlour  => (:vase, "slowly pushes the vase off its stand")
+  :kitchen  => (:cake, "lunches on the cake")
+  :bathroom => (:mirror, "picks a fight with the cat in the mirror")
+  :garden   => (:begonias, "has a good roll in the flowerbed")
+}
+
+// At noon the cat does one piece of mischief, unless he's being carried or has been put away.
+pub fn let_cat_prowl(edit house: House) -> Text? {
+  :loose(room) = house.place_of(:cat) else return none
+  (spot, deed) = prey(room)
+  story = "The cat, whom you left at large in the {room.name}, wakes at noon and {deed}."
+  if spot == :cake {
+    if house.trace(spot) != :plain { return none }
+    house.mark(spot, :nibbled)
+    return story
+  }
+
+  if house.trace(spot) is :ruined | :stopped(_) { return none }
+  "{story} {strike(edit house, spot)}"
+}

@@ -1,0 +1,102 @@
+// Tomorrow as it's lived: time passes, and a diary keeps what happened and how it left the house.
+import ./actions { Action, Refusal }
+import ./hours { Time }
+import ./house { House, Soles }
+import ./manor { Spot }
+
+const minutes_per_action = 5
+
+// `house` is as the event left it. An event that the detective didn't choose has no action.
+pub data Event { time: Time, story: Text, house: House, action: Action? = none }
+
+pub type Day { pub readonly diary: List<Event> } where diary.size > 0
+
+pub fn Day.new() -> Day {
+  Day { diary: [Event { time: hours.morning, story: "You let yourself in.", house: House {} }] }
+}
+
+pub fn Day.house(self) -> read House { @diary[@diary.size - 1].house }
+
+pub fn Day.is_over(self) -> Bool { @house().now == hours.evening }
+
+pub fn Day.actions(self) -> List<Action> { @diary.filter_map(event => event.action) }
+
+pub fn Day.act(edit self, action: Action) {
+  // A refused action takes no time and changes nothing.
+  claim if fails { identical(self, old self) }
+
+  @diary.append(events_from(@house(), action))
+}
+
+fn events_from(take house: House, action: Action) -> List<Event> {
+  start = house.now
+  if start == hours.evening { fail Refusal { reason: "The day is over." } }
+  story = actions.perform(edit house, action)
+  end: Time = if action is :wait_until(time) {
+    time
+  } else {
+    min(start + minutes_per_action, hours.evening)
+  }
+
+  var events: List<Event> = [
+    Event { time: start, story, house: House { ..house, now: end }, action },
+  ]
+  if start < hours.noon <= end {
+    house.now = hours.noon
+    if actions.let_cat_prowl(edit house) is some(mischief) {
+      events.push(Event { time: hours.noon, story: mischief, house: House { ..house, now: end } })
+    }
+  }
+
+  events
+}
+
+// Lets the rest of the day go by, which gives the cat his turn if he hasn't had it.
+pub fn Day.finish(edit self) {
+  if @is_over() { return }
+  @act(:wait_until(hours.evening)) catch _ { panic("waiting is allowed until the day is over") }
+}
+
+// Takes back the last action and all that followed it. Returns false if there's none.
+pub fn Day.undo(edit self) -> Bool {
+  last = @diary.find_last_where(event => event.action is not none) else return false
+  @diary.truncate(last)
+  true
+}
+
+// Plays a whole day, and fails if any of the actions is refused.
+pub fn replay(script: [Action]) -> Day {
+  var day = Day.new()
+  for action in script { day.act(action) }
+  day.finish()
+  day
+}
+
+// Returns the position in the diary of the event that left a spot as it is now, or none if the spot
+// has been like that all day. This looks at the house, so no action can forget to own up.
+pub fn Day.cause_of(self, spot: Spot) -> Int? {
+  claim if result is some(at) {
+    1 <= at < @diary.size
+      and @diary[at - 1].house.trace(spot) != @house().trace(spot)
+      and every later in at..@diary.size { @diary[later].house.trace(spot) == @house().trace(spot) }
+  }
+
+  claim if result is none {
+    every event in @diary { event.house.trace(spot) == @house().trace(spot) }
+  }
+
+  trace = @house().trace(spot)
+  last_unlike = try @diary.find_last_where(event => event.house.trace(spot) != trace)
+  last_unlike + 1
+}
+
+// Returns the position of the event that most recently dirtied the shoes, up to and including `at`.
+pub fn Day.soiling_before(self, at: Int) -> Int? {
+  for earlier in reverse 1..at + 1 {
+    soles = @diary[earlier].house.soles
+    is_fresh = soles is some(dirt) and dirt == Soles { stain: dirt.stain }
+    if is_fresh and soles != @diary[earlier - 1].house.soles { return earlier }
+  }
+
+  none
+}
