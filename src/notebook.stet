@@ -1,0 +1,45 @@
+// The details that the detective has examined, and the judging of a day against them.
+import ./house { House, Trace }
+import ./manor { Spot }
+
+// `foreseen` is the house as the case says tomorrow leaves it.
+pub type Notebook { pub readonly foreseen: House, pub readonly clues: List<Spot> = [] }
+
+pub fn Notebook.new(take foreseen: House) -> Notebook {
+  claim result.clues.is_empty() and identical(result.foreseen, old foreseen)
+
+  Notebook { foreseen }
+}
+
+pub fn Notebook.examine(edit self, spot: Spot) -> Trace {
+  // What's shown is what has to come true. That spot becomes a clue, and no other does.
+  claim result == @foreseen.trace(spot) and identical(@foreseen, old @foreseen)
+  claim every other: Spot {
+    @clues.has(other) == (other == spot or (old @clues).has(other))
+  }
+
+  @clues.push_unique(spot)
+  @foreseen.trace(spot)
+}
+
+// Returns the clues that the house doesn't bear out, in the order they were found.
+pub fn Notebook.paradoxes(self, house: House) -> List<Spot> {
+  claim every spot: Spot {
+    result.has(spot) == (@clues.has(spot) and house.trace(spot) != @foreseen.trace(spot))
+  }
+
+  @clues.filter(spot => house.trace(spot) != @foreseen.trace(spot))
+}
+
+// Two days that agree on what was examined are judged alike, whatever else became of the house.
+pub proof fn only_clues_count(notebook: Notebook, one: House, other: House) {
+  require every spot in notebook.clues { one.trace(spot) == other.trace(spot) }
+
+  claim notebook.paradoxes(one) == notebook.paradoxes(other)
+
+  filter_same(
+    notebook.clues,
+    spot => one.trace(spot) != notebook.foreseen.trace(spot),
+    spot => other.trace(spot) != notebook.foreseen.trace(spot),
+  )
+}
