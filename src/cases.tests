@@ -1,0 +1,20 @@
+test "every case can be played, has its incident, and leaves plenty to find" {
+  set_time_limit(120s)
+  for number in 1..=count {
+    case = generate(number)
+    evening = case.evening()
+    changed = Spot.all.filter(spot => evening.trace(spot) != House {}.trace(spot))
+    expect changed.has(case.incident.spot)
+    expect changed.size >= 4
+  }
+}
+
+test "a case's number is all that decides it" (number: Number) {
+  expect generate(number) == generate(number)
+}
+
+test "cases differ" {
+  var evenings = List<House>()
+  for number in 1..=100 { evenings.push_unique(generate(number).evening()) }
+  expect evenings.size == 100
+}
