@@ -10,10 +10,7 @@ pub type Time = Int where morning <= it <= evening
 // A position of the hands, in minutes past twelve. A clock doesn't know morning from afternoon.
 pub type Dial = Int where 0 <= it < half_day
 
-pub fn dial_at(time: Time) -> Dial { time % half_day }
-
-// Returns when the hands stand there during the day, if they ever do.
-pub fn time_at(dial: Dial) -> Time? { Time.of(dial) else Time.of(dial + half_day) }
+pub fn dial_at(minutes: Int) -> Dial { minutes.floor_mod(half_day) }
 
 pub fn dial_text(dial: Dial) -> Text {
   hour = if dial < 60 { 12 } else { dial / 60 }
@@ -22,22 +19,26 @@ pub fn dial_text(dial: Dial) -> Text {
 
 pub fn text(time: Time) -> Text { dial_text(dial_at(time)) }
 
-// Reads a time such as "3", "3:15", "15:15" or "noon".
-pub fn parse_dial(word: Str) -> Dial? {
-  if word == "noon" or word == "midday" { return 0 }
-  (hour_digits, minute_digits) = word.cut(':')
+// Reads a time such as "3", "3:15", "3:15pm", "15:15" or "noon", as minutes since midnight. A bare
+// hour from 1 to 8 is taken to be after noon, since the day starts at nine.
+pub fn parse(word: Str) -> Int? {
+  if word == "noon" or word == "midday" { return noon }
+  digits = word.strip_suffix("am") else word.strip_suffix("pm") else word
+  (hour_digits, minute_digits) = digits.cut(':')
   hour = try hour_digits.parse_digits(10)
   minute = try (minute_digits else "0").parse_digits(10)
   if hour > 23 or minute > 59 { return none }
-  Dial.of(hour % 12 * 60 + minute)
+  is_after_noon =
+    word.ends_with("pm") or (not word.ends_with("am") and (1 <= hour <= 8 or hour >= 12))
+  hour % 12 * 60 + minute + if is_after_noon { half_day } else { 0 }
 }
 
-expect parse_dial("15:15") == parse_dial("3:15")
-expect parse_dial("3:60") is none and parse_dial("24") is none and parse_dial("3:") is none
+expect parse("15:15") == parse("3:15") and parse("3:15pm") == 15 * 60 + 15
+expect parse("10pm") == 22 * 60 and parse("3am") == 3 * 60 and parse("12") == noon
+expect parse("3:60") is none and parse("24") is none and parse("3:") is none
 expect text(noon + 5) == "12:05"
-expect time_at(7 * 60) is none
 
 test "every time of the day reads back as it's written" {
   time = each(morning..evening + 1)
-  expect parse_dial(text(time)) is some(dial) and time_at(dial) == time
+  expect parse(text(time)) == time
 }

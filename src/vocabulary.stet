@@ -1,0 +1,129 @@
+// The words that the game knows.
+import unicode
+import ./manor { Direction, Item, Room, Spot }
+
+// A phrase has one word or two, and a bar separates one phrase from the next.
+pub table Verb | phrases: Str {
+  go           | "go|walk|enter|head|run"
+  step         | "step|stand|sit|paddle|wade|climb|trample|tread|swim|bathe|get in|get into|jump in|jump into|jump on"
+  look         | "look|l|look around|look round"
+  examine      | "examine|x|inspect|search|read|check|lift|investigate"
+  get          | "take|get|grab|steal|pick|carry|remove|fetch"
+  put          | "put|drop|hide|place|leave|set|stuff|insert|balance|return"
+  open         | "open|unlock|force|crack"
+  hit          | "hit|kick|smash|break|strike|punch|bash|squash|flatten|crush|push|knock|destroy"
+  throw        | "throw|hurl|toss|fling|chuck"
+  pour         | "pour|spill|spread|empty|tip|scatter|sprinkle|splash|smear|rub"
+  draw         | "draw|paint|daub|deface|doodle"
+  write        | "write|scrawl|scribble"
+  clean        | "clean|mop|wipe|wash|scrub|sweep|rinse|erase"
+  use          | "use"
+  dance        | "dance|jump|stamp|hop|pace|tango"
+  sing         | "sing|scream|shout|yell"
+  play         | "play"
+  eat          | "eat|bite|taste|nibble"
+  feed         | "feed|give"
+  stroke       | "stroke|pet|pat"
+  flood        | "fill|flood|overflow|turn on"
+  stop         | "stop"
+  wind         | "wind|start|restart"
+  wait         | "wait|z"
+  inventory    | "inventory|inv|i"
+  notes        | "notes|notebook|clues"
+  map          | "map|m|exits"
+  help         | "help|commands"
+  sleep        | "sleep|bed|tomorrow"
+  finish       | "finish|report|done|end"
+  quit         | "quit|q"
+}
+
+pub type Noun = item(Item) | spot(Spot) | room(Room) | way(Direction) | floor | shoes | everything
+
+const fillers = "the|a|an|my|some|of|to|at|in|into|inside|on|onto|over|under|underneath|through|with|using|from|off|out|"
+  + "and|top|stone|rubber|ming|grandfather|anniversary|prize|great|wet|muddy|floury|inky|jammy|sooty|"
+  + "bottle|jar|sack|bag|lump|room|please|song|around"
+
+fn is_among(word: Str, phrases: Str) -> Bool { phrases.split('|').has(word) }
+
+pub fn is_filler(word: Str) -> Bool { is_among(word, fillers) }
+
+// Splits a line into words in lower case, without punctuation. A time keeps its colon.
+pub fn words(line: Str) -> List<Text> {
+  chars = unicode.lower(line).char_list()
+  var kept = ""
+  for at, char in chars {
+    is_among_digits =
+      0 < at < chars.size - 1 and chars[at - 1].is_digit() and chars[at + 1].is_digit()
+    if unicode.is_letter(char) or char.is_digit() {
+      kept.push_char(char)
+    } else if char is ':' | '.' and is_among_digits {
+      kept.push(':')
+    } else if char is not '\'' | '’' {
+      kept.push(' ')
+    }
+  }
+
+  kept.words().map(word => "{word}")
+}
+
+// Returns the verb that the words begin with, and how many of them it takes up.
+pub fn leading_verb(said: [Text]) -> (Verb, Int)? {
+  for size in reverse 1..min(said.size, 2) + 1 {
+    phrase = said[..size].join(" ")
+    if Verb.all.first_where(verb => is_among(phrase, verb.phrases)) is some(verb) {
+      return (verb, size)
+    }
+  }
+
+  none
+}
+
+pub fn noun(word: Str) -> Noun? {
+  if Item.from_name(word) is some(item) { return :item(item) }
+  if Spot.from_name(word) is some(spot) { return :spot(spot) }
+  if Room.from_name(word) is some(room) { return :room(room) }
+  if Direction.from_name(word) is some(way) { return :way(way) }
+  synonym(word)
+}
+
+table synonym(word: Str) -> Noun? {
+  "n"                                   => :way(:north)
+  "s"                                   => :way(:south)
+  "e"                                   => :way(:east)
+  "w"                                   => :way(:west)
+  "u" or "upstairs"                     => :way(:up)
+  "d" or "downstairs"                   => :way(:down)
+  "parlor"                              => :room(:parlour)
+  "outside"                             => :room(:garden)
+  "floor" or "ground" or "path" or "tiles" or "footprints" or "prints" or "puddle" or "mess" => :floor
+  "shoes" or "feet" or "boots"          => :shoes
+  "all" or "everything"                 => :everything
+  "pendulum" or "hands"                 => :spot(:clock)
+  "mat"                                 => :spot(:doormat)
+  "painting" or "picture" or "aunt" or "agatha" or "moustache" or "mustache" => :spot(:portrait)
+  "chimney" or "hearth" or "flue"       => :spot(:fireplace)
+  "message" or "writing"                => :spot(:mirror)
+  "bathtub" or "tub" or "tap" or "taps" => :spot(:bath)
+  "flowers" or "flowerbed" or "begonia" => :spot(:begonias)
+  "colonel"                             => :spot(:statue)
+  "water"                               => :item(:jug)
+  "mud"                                 => :item(:flowerpot)
+  "soot"                                => :item(:coal)
+  "fish"                                => :item(:kipper)
+  "admiral"                             => :item(:cat)
+  "jewel" or "gem"                      => :item(:ruby)
+  else                                  => none
+}
+
+expect words("  Don't WAIT, until 10.35! ") == ["dont", "wait", "until", "10:35"]
+expect leading_verb(words("get into the bath")) == (:step, 2)
+expect leading_verb(words("get the jam")) == (:get, 1)
+
+test "no phrase belongs to two verbs" {
+  verb = each(Verb.all)
+  for phrase in verb.phrases.split('|') { expect leading_verb(words(phrase))?.0 == verb }
+}
+
+test "no filler is also a noun" {
+  for word in fillers.split('|') { expect noun(word) is none }
+}
