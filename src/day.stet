@@ -4,7 +4,7 @@ import ./hours { Time }
 import ./house { House, Soles }
 import ./manor { Spot }
 
-const minutes_per_action = 5
+pub const minutes_per_action = 5
 
 // `house` is as the event left it. An event that the detective didn't choose has no action.
 pub data Event { time: Time, story: Text, house: House, action: Action? = none }

@@ -24,7 +24,7 @@ pub table Verb | phrases: Str {
   eat          | "eat|bite|taste|nibble"
   feed         | "feed|give"
   stroke       | "stroke|pet|pat"
-  flood        | "fill|flood|overflow|turn on"
+  flood        | "fill|flood|overflow|turn on|run bath|run a|run the"
   stop         | "stop"
   wind         | "wind|start|restart"
   wait         | "wait|z"

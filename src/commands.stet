@@ -1,0 +1,283 @@
+// Turns a typed line into a command, and an action back into a line that could be typed.
+import unicode
+import ./actions { Action, Refusal }
+import ./day
+import ./hours { Time }
+import ./house { House }
+import ./manor { Direction, Item, Room, Spot }
+import ./vocabulary { Verb }
+
+pub type Command =
+  | act(Action)
+  | look
+  | examine(Spot)
+  | examine_all
+  | examine_item(Item)
+  | inventory
+  | notes
+  | map
+  | help
+  | sleep
+  | finish
+  | quit
+
+// What a line mentions after its verb.
+data Mentions {
+  items: List<Item> = [],
+  spot: Spot? = none,
+  room: Room? = none,
+  way: Direction? = none,
+  has_shoes: Bool = false,
+  has_everything: Bool = false,
+}
+
+fn refusal(reason: Str) -> Refusal { Refusal { reason } }
+
+// The house says what "the floor" or "north" means, and what there is to write with.
+pub fn parse(line: Str, house: House) -> Command {
+  said = vocabulary.words(line)
+  first = said.first() else fail refusal("Type a command, or HELP.")
+  (verb, size) = vocabulary.leading_verb(said) else {
+    if vocabulary.noun(first) is not some(:way(_) | :room(_)) {
+      fail refusal("I don't know how to \"{first}\". HELP lists some things to try.")
+    }
+
+    return go(mentions(said, house.here), house.here)
+  }
+
+  rest = said[size..]
+  match verb {
+    :write => return :act(write(rest, house))
+    :wait => return :act(wait(rest, house.now))
+    :go if rest == ["to", "bed"] or rest == ["to", "sleep"] => return :sleep
+    :finish if rest == ["day"] or rest == ["the", "day"] => return :finish
+    :put if rest.last() is some(last) and hours.parse(last) is some(time) => {
+      if mentions(rest[..rest.size - 1], house.here).spot != :clock { fail refusal("Set what?") }
+      return :act(:set_clock(hours.dial_at(time)))
+    }
+    else => {}
+  }
+
+  interpret(verb, first, mentions(rest, house.here), house)
+}
+
+fn mentions(said: [Text], here: Room) -> Mentions {
+  var found = Mentions {}, has_floor = false
+  for word in said {
+    if vocabulary.is_filler(word) { continue }
+    noun = vocabulary.noun(word) else fail unknown(word)
+    match noun {
+      :item(item) => found.items.push_unique(item)
+      :spot(spot) => {
+        if found.spot is some(other) and other != spot {
+          fail refusal("One thing at a time, please.")
+        }
+
+        found.spot = spot
+      }
+      :room(room) => found.room = room
+      :way(way) => found.way = way
+      :floor => has_floor = true
+      :shoes => found.has_shoes = true
+      :everything => found.has_everything = true
+    }
+  }
+
+  if has_floor and found.spot is none { found.spot = (found.room else here).floor }
+  found
+}
+
+fn unknown(word: Str) -> Refusal {
+  if hours.parse(word) is none { return refusal("I don't know the word \"{word}\".") }
+  refusal("You can WAIT UNTIL {word}, or SET CLOCK TO {word}.")
+}
+
+fn Mentions.item(self) -> Item? {
+  if @items.size > 1 { fail refusal("One thing at a time, please.") }
+  @items.first()
+}
+
+// `word` is the verb as it was typed, for asking what was left out.
+fn interpret(verb: Verb, word: Str, found: Mentions, house: House) -> Command {
+  match verb {
+    :go => go(found, house.here)
+    :look => if found == (Mentions {}) { :look } else { examine(found, house.here) }
+    :examine => examine(found, house.here)
+    :open if found.spot is some(spot) and spot != :safe and spot.kind == :nook => :examine(spot)
+    :stroke => fail refusal("It's taken as no more than its due.")
+    :inventory => :inventory
+    :notes => :notes
+    :map => :map
+    :help => :help
+    :sleep => :sleep
+    :finish if found == (Mentions {}) => :finish
+    :quit => :quit
+    else => :act(action(verb, word, found, house))
+  }
+}
+
+fn go(found: Mentions, here: Room) -> Command {
+  if found.spot is some(spot) {
+    if spot.room != here { return :act(:go(spot.room)) }
+    fail refusal("The {spot.noun} is right here. You can EXAMINE it, or even STEP IN it.")
+  }
+
+  if found.room is some(room) { return :act(:go(room)) }
+  way = found.way else fail refusal("Go where? Name a room or a direction.")
+  :act(:go(here.beyond(way) else fail refusal("There's no way {way.name} from here.")))
+}
+
+fn examine(found: Mentions, here: Room) -> Command {
+  if found.spot is some(spot) { return :examine(spot) }
+  if found.item() is some(item) { return :examine_item(item) }
+  if found.has_everything { return :examine_all }
+  if found.has_shoes { return :inventory }
+  if found.room == here { return :look }
+  fail refusal("Examine what? LOOK lists what's here.")
+}
+
+fn action(verb: Verb, word: Str, found: Mentions, house: House) -> Action {
+  match (verb, found.item(), found.spot) {
+    (:step, _, some(spot)) => :step_in(spot)
+    (:step, some(item), none)
+      if house.trace(house.here.floor) is :spill(stain) and item.stain == stain =>
+        :step_in(house.here.floor)
+    (:get, some(item), _) => :pick_up(item)
+    (:get, none, some(spot)) => fail refusal("The {spot.noun} had better stay put.")
+    (:put, some(item), some(spot)) => :put(item, spot)
+    (:put, some(item), none) => :drop(item)
+    (:open, _, some(:safe)) | (:use, some(:key | :poker), some(:safe)) => :unlock_safe
+    (:hit, weapon, some(spot)) => :hit(spot, weapon)
+    (:hit, some(item), none) => fail refusal("The {item.name} has done nothing to deserve it.")
+    (:throw, some(item), spot) => :throw(item, spot else house.here.floor)
+    (:pour, some(item), spot) => :daub(item, spot else house.here.floor)
+    (:draw, item, some(spot)) => :daub(item else pigment(house), spot)
+    (:clean, _, _) if found.has_shoes => :wipe_feet
+    (:clean, some(:jug), some(spot)) => :daub(:jug, spot)
+    (:clean | :use, some(:mop), spot) | (:clean, _, spot) => :clean(spot else house.here.floor)
+    (:wind, _, some(:clock)) | (:use, some(:key), some(:clock)) => :wind_clock
+    (:use, some(item), some(spot)) if spot.kind == :nook => :put(item, spot)
+    (:use, some(item), some(spot)) => if item.stain is none {
+      :hit(spot, item)
+    } else {
+      :daub(item, spot)
+    }
+    (:dance, _, _) => :dance
+    (:sing, _, _) => :sing
+    (:play, none, none | some(:piano)) => :play_piano
+    (:eat, none, some(:cake)) => :eat_cake
+    (:eat, some(_), _) => fail refusal("Not on duty. You might make an exception for cake.")
+    (:feed, some(:cat), none | some(:cake)) => :feed_cat
+    (:flood, none | some(:jug), none | some(:bath)) => :run_bath
+    (:stop, _, some(:clock)) => :stop_clock
+    else => fail refusal("I can't tell what you want to {word}, or how. HELP has examples.")
+  }
+}
+
+// Chooses what to draw or write with, if there's only one thing that could be meant.
+fn pigment(house: House) -> Item {
+  usable = Item.all.filter(
+    item => item.stain is some(stain) and stain != :water and house.is_at_hand(item)
+  )
+  [only] = usable else fail refusal("With what? Add WITH INK, or jam, coal, flour or mud.")
+  only
+}
+
+// The message is whatever is left of "write MESSAGE on the mirror with the jam".
+fn write(take said: List<Text>, house: House) -> Action {
+  tool = take_phrase(edit said, ["with", "in", "using"], noun => noun is :item(_))
+  surface = take_phrase(edit said, ["on", "onto"], noun => noun is :spot(_) | :floor)
+  if surface is not none | some(:spot(:mirror)) {
+    fail refusal("Only the bathroom mirror takes writing.")
+  }
+
+  if said.is_empty() {
+    fail refusal("Write what? Try WRITE HELLO ON MIRROR WITH JAM.")
+  }
+
+  :write(
+    unicode.upper(said.join(" ")),
+    if tool is some(:item(item)) { item } else { pigment(house) },
+  )
+}
+
+// Removes the last phrase such as "with the jam" from the words, and returns its noun.
+fn take_phrase(
+  edit said: List<Text>,
+  prepositions: [Str],
+  is_wanted: fn(vocabulary.Noun) -> Bool,
+) -> vocabulary.Noun? {
+  for start in reverse 0..said.size {
+    if not prepositions.has(said[start]) { continue }
+    at = if said.get(start + 1) == "the" { start + 2 } else { start + 1 }
+    if said.get(at) is some(word) and vocabulary.noun(word) is some(noun) and is_wanted(noun) {
+      said.remove_range(start, at + 1)
+      return noun
+    }
+  }
+
+  none
+}
+
+fn wait(said: [Text], now: Time) -> Action {
+  match said.filter(word => word != "for").map(word => word[..]) {
+    [] => :wait_until(min(now + day.minutes_per_action, hours.evening))
+    ["until" | "till" | "til", word] => wait_until(word)
+    ["until" | "till" | "til", word, "oclock"] => wait_until(word)
+    ["until" | "till" | "til", word, half] if half == "am" or half == "pm" =>
+      wait_until(word + half)
+    [word] if word.has(':') => wait_until(word)
+    [count] | [count, "minute" | "minutes" | "min" | "mins"] => wait_for(count, 1, now)
+    [count, "hour" | "hours"] => wait_for(count, 60, now)
+    else => fail unclear_wait()
+  }
+}
+
+fn unclear_wait() -> Refusal { refusal("Try WAIT, WAIT 20 MINUTES or WAIT UNTIL 3:15.") }
+
+fn outside_hours() -> Refusal { refusal("The day runs from nine in the morning until six.") }
+
+fn wait_until(word: Str) -> Action {
+  minutes = hours.parse(word) else fail unclear_wait()
+  :wait_until(Time.of(minutes) else fail outside_hours())
+}
+
+fn wait_for(count: Str, unit_minutes: Int, now: Time) -> Action {
+  units = if count == "a" or count == "an" {
+    1
+  } else {
+    count.parse_digits(10) else fail unclear_wait()
+  }
+
+  if units > (hours.evening - now) / unit_minutes { fail outside_hours() }
+  :wait_until(now + units * unit_minutes)
+}
+
+pub fn spell(deed: Action) -> Text {
+  match deed {
+    :go(room) => "go to the {room.name}"
+    :pick_up(item) => "take the {item.name}"
+    :drop(item) => "drop the {item.name}"
+    :put(item, spot) => "put the {item.name} {spot.preposition} the {spot.noun}"
+    :unlock_safe => "open the safe"
+    :step_in(spot) => "step in the {spot.noun}"
+    :dance => "dance"
+    :wipe_feet => "wipe my feet"
+    :run_bath => "run the bath"
+    :daub(item, :portrait) => "draw on the portrait with the {item.name}"
+    :daub(item, spot) => "spread the {item.name} on the {spot.noun}"
+    :write(message, item) => "write {message} on the mirror with the {item.name}"
+    :clean(spot) => "mop the {spot.noun}"
+    :hit(spot, some(item)) => "hit the {spot.noun} with the {item.name}"
+    :hit(spot, none) => "kick the {spot.noun}"
+    :throw(item, spot) => "throw the {item.name} at the {spot.noun}"
+    :sing => "sing"
+    :play_piano => "play the piano"
+    :eat_cake => "eat the cake"
+    :feed_cat => "give the cake to the cat"
+    :stop_clock => "stop the clock"
+    :set_clock(dial) => "set the clock to {hours.dial_text(dial)}"
+    :wind_clock => "wind the clock"
+    :wait_until(time) => "wait until {hours.text(time)}"
+  }
+}

@@ -1,0 +1,67 @@
+fn in_room(room: Room, line: Str) -> Command { parse(line, House { here: room }) }
+
+test "every action can be typed" (deed: Action, room: Room) {
+  // A typed message comes out in capitals, so the next test has those.
+  if deed is :write(_, _) { return }
+  expect in_room(room, spell(deed)) == :act(deed)
+}
+
+test "a message may have words that the game knows" {
+  message = each("RHUBARB", "IT WAS THE DUCK", "BACK IN JAM", "NOT ON THE MIRROR", "ÉCLAIR")
+  expect in_room(:hall, spell(:write(message, :ink))) == :act(:write(message, :ink))
+}
+
+test "ordinary phrasings are understood" {
+  (line, deed): (Str, Action) = each(
+    ("N", :go(:hall)),
+    ("garden", :go(:garden)),
+    ("Pick up the jar of jam.", :pick_up(:jam)),
+    ("take the ruby out of the safe", :pick_up(:ruby)),
+    ("put down the top hat", :drop(:hat)),
+    ("smash vase with poker", :hit(:vase, :poker)),
+    ("jump in the pond", :step_in(:pond)),
+    ("spill flour", :daub(:flour, :kitchen_floor)),
+    ("mop up the footprints", :clean(:kitchen_floor)),
+    ("wipe feet on mat", :wipe_feet),
+    ("use key on safe", :unlock_safe),
+    ("draw a moustache in soot", :daub(:coal, :portrait)),
+    ("write in jam on the mirror: \"buy milk\"", :write("BUY MILK", :jam)),
+    ("set the clock to 3.15pm", :set_clock(3 * 60 + 15)),
+    ("wait", :wait_until(9 * 60 + 5)),
+    ("wait for an hour", :wait_until(10 * 60)),
+    ("wait until 2 pm", :wait_until(14 * 60)),
+  )
+
+  expect in_room(:kitchen, line) == :act(deed)
+}
+
+test "the only pigment at hand needn't be named" {
+  expect in_room(:study, "deface the painting") == :act(:daub(:ink, :portrait))
+  expect in_room(:kitchen, "write hello") fails Refusal { .. }
+}
+
+test "a line that's only half understood is refused" {
+  line = each(
+    "",
+    "xyzzy",
+    "go west",
+    "take jam and flour",
+    "feed the kipper to the cat",
+    "stop clock at 3:15",
+    "smash everything",
+    "finish the cake",
+    "write boo on the floor with jam",
+    "wait until 10pm",
+    "wait 9223372036854775807 hours",
+    "wait 99999999999999999999999",
+    "set jam to 3",
+  )
+
+  expect in_room(:kitchen, line) fails Refusal { .. }
+}
+
+test "no line makes the parser panic" (verb: Verb, rest: Text, room: Room) {
+  for phrase in verb.phrases.split('|') {
+    _ = in_room(room, "{phrase} {rest}") catch _ { continue }
+  }
+}
