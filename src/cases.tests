@@ -3,7 +3,7 @@ test "every case can be played, has its incident, and leaves plenty to find" {
   for number in 1..=count {
     case = generate(number)
     evening = case.evening()
-    changed = Spot.all.filter(spot => evening.trace(spot) != House {}.trace(spot))
+    changed = Spot.all.filter(spot => evening.is_disturbed(spot))
     expect changed.has(case.incident.spot)
     expect changed.size >= 4
   }

@@ -47,3 +47,6 @@ pub fn House.trace(self, spot: Spot) -> Trace {
 }
 
 pub fn House.mark(edit self, spot: Spot, take trace: Trace) { @marks[Int(spot)] = trace }
+
+// Returns true if the spot isn't as it is first thing in the morning.
+pub fn House.is_disturbed(self, spot: Spot) -> Bool { @trace(spot) != House {}.trace(spot) }

@@ -1,0 +1,91 @@
+// The closing report, which explains each clue by the day's diary and lists the paradoxes.
+import ./day { Day, Event }
+import ./hours
+import ./house { House }
+import ./manor { Spot }
+import ./notebook { Notebook }
+import ./prose
+
+pub fn closing(notes: Notebook, lived: Day) -> Text {
+  house = lived.house()
+  paradoxes = notes.paradoxes(house)
+  kept = notes.clues.filter(spot => not paradoxes.has(spot))
+  caused = kept.filter(spot => lived.cause_of(spot) is not none)
+  unseen = Spot.all.filter(spot => not notes.clues.has(spot) and house.is_disturbed(spot))
+
+  [
+    section(
+      "The clues, explained",
+      caused.sorted_by(spot => lived.cause_of(spot) else 0).map(spot => explained(lived, spot)),
+    ),
+    section(
+      "True because you left well alone",
+      kept.filter(spot => not caused.has(spot)).map(spot => state(house, spot)),
+    ),
+    section("Paradoxes", paradoxes.map(spot => contradicted(notes, lived, spot))),
+    section("Never examined, and so nobody's business", unseen.map(spot => state(house, spot))),
+    verdict(notes, paradoxes.size),
+  ].join("")
+}
+
+fn section(heading: Str, entries: [Text]) -> Text {
+  if entries.is_empty() { return "" }
+  "{heading}:\n{entries.map(entry => "- {entry}\n").join("")}\n"
+}
+
+fn state(house: House, spot: Spot) -> Text { prose.trace(spot, house.trace(spot)) }
+
+fn explained(lived: Day, spot: Spot) -> Text { state(lived.house(), spot) + history(lived, spot) }
+
+fn contradicted(notes: Notebook, lived: Day, spot: Spot) -> Text {
+  "You saw: {state(notes.foreseen, spot)}\n  But now: {explained(lived, spot)}"
+}
+
+// Footprints take two events to explain: the one that dirtied the shoes, and the one that trod.
+fn history(lived: Day, spot: Spot) -> Text {
+  at = lived.cause_of(spot) else return "\n    Nothing that you did changed it."
+  cause = retold(lived.diary[at])
+  if lived.house().trace(spot) is not :footprints(_) { return cause }
+  soiling = lived.soiling_before(at) else panic("footprints come from shoes that were dirtied")
+  if soiling == at { cause } else { retold(lived.diary[soiling]) + cause }
+}
+
+fn retold(event: Event) -> Text { "\n    At {hours.text(event.time)}: {event.story}" }
+
+// This isn't told how the day went, so the time taken and the means used can't count.
+fn verdict(notes: Notebook, paradox_count: Int) -> Text {
+  traces = Spot.all.filter(spot => notes.foreseen.is_disturbed(spot))
+  found = traces.count(spot => notes.clues.has(spot))
+  tally = "You examined {notes.clues.size.with_noun("detail", "details")}, and found {found} of tomorrow's {traces.size} traces."
+  outcome = if paradox_count == 0 {
+    "No paradoxes"
+  } else {
+    paradox_count.with_noun("paradox", "paradoxes")
+  }
+
+  "{tally}\n{outcome}. {standing(paradox_count, found, traces.size)}"
+}
+
+fn standing(paradox_count: Int, found: Int, total: Int) -> Str {
+  if paradox_count > 2 {
+    return "Time gives way. It will be Tuesday until further notice, and your name is on the form."
+  }
+
+  if paradox_count > 0 {
+    return "Time has a ladder in it. The Yard will darn it, and stop the cost from your wages."
+  }
+
+  if found == 0 {
+    return "You saw nothing, so nothing could go wrong. The Yard wonders why it sent you."
+  }
+
+  if found == total {
+    return "Every trace is found and caused. You arrest yourself, and are made Chief Inspector of Foregone Conclusions."
+  }
+
+  if found * 2 >= total {
+    return "Time holds. You name yourself as the culprit, and are promoted to Inspector."
+  }
+
+  "Time holds, though you didn't lean on it much. You remain a Constable."
+}

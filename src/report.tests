@@ -1,0 +1,96 @@
+import ./actions { Action }
+
+fn report_on(foretold: [Action], examined: [Spot], played: [Action]) -> Text {
+  var notes = Notebook.new(day.replay(foretold).house())
+  for spot in examined { _ = notes.examine(spot) }
+  closing(notes, day.replay(played))
+}
+
+test "the report tells what was really done, and not what the case had in mind" {
+  text = report_on(
+    [:stop_clock, :go(:bathroom), :step_in(:bath), :go(:hall), :go(:parlour), :hit(:vase, :poker)],
+    [:parlour_floor, :vase, :clock, :window, :begonias],
+    [:go(:kitchen), :go(:garden), :step_in(:pond), :hit(:begonias, none), :go(:parlour), :sing],
+  )
+
+  expect text == """
+    The clues, explained:
+    - There are wet footprints on the parlour floor.
+        At 9:10: You wade into the pond with an air of authority. Your shoes are now wet.
+        At 9:20: You walk into the parlour, leaving wet footprints.
+    - The vase is smashed.
+        At 9:25: You sing an aria, and attempt the top C, which is too much for the vase. Six centuries of Ming come to an end.
+
+    True because you left well alone:
+    - The window is whole.
+
+    Paradoxes:
+    - You saw: The clock has stopped at 9:00.
+      But now: The clock is ticking.
+        Nothing that you did changed it.
+    - You saw: The begonias stand tall.
+      But now: The begonias are flattened.
+        At 9:15: You give the begonias a thoughtful kick. The begonias are flattened, and will not be going to the county show.
+
+    Never examined, and so nobody's business:
+    - Somebody has been eating the cake.
+
+    You examined 5 details, and found 3 of tomorrow's 5 traces.
+    2 paradoxes. Time has a ladder in it. The Yard will darn it, and stop the cost from your wages.
+    """
+}
+
+test "a mess that was mopped up is explained by the mopping" {
+  text = report_on([], [:bathroom_floor], [:go(:bathroom), :run_bath, :clean(:bathroom_floor)])
+  expect text.contains("- The bathroom floor is clean.\n    At 9:10: You mop the bathroom floor")
+  expect not text.contains("floods") and text.contains("No paradoxes")
+}
+
+test "the cat gets the credit for his own work" {
+  expect report_on([], [:cake], [])
+    .contains("At 12:00: The cat, whom you left at large in the kitchen")
+}
+
+// Takes those of the actions that are allowed, walking first to wherever each has to be done.
+fn muddle_through(tries: [(manor.Room, Action)]) -> List<Action> {
+  var lived = Day.new()
+  for (room, action) in tries {
+    for step in lived.house().here.route_to(room) {
+      lived.act(:go(step)) catch _ {}
+    }
+
+    lived.act(action) catch _ {}
+  }
+
+  lived.actions()
+}
+
+test "each clue is in the report once, and is a paradox just if it reads differently" (
+  foretold: List<(manor.Room, Action)>,
+  played: List<(manor.Room, Action)>,
+  examined: List<Spot>,
+) {
+  (script, deeds) = (muddle_through(foretold), muddle_through(played))
+  text = report_on(script, examined, deeds)
+  var paradox_count = 0
+  for spot in Set.of(examined) {
+    seen = state(day.replay(script).house(), spot)
+    is_kept = seen == state(day.replay(deeds).house(), spot)
+    expect text.count("- {seen}\n") == if is_kept { 1 } else { 0 }
+    expect text.count("- You saw: {seen}\n") == if is_kept { 0 } else { 1 }
+    if not is_kept { paradox_count += 1 }
+  }
+
+  expect text.count("- You saw: ") == paradox_count
+  expect text.contains("\nNo paradoxes.") == (paradox_count == 0)
+}
+
+test "footprints are traced to shoes with the same stain" (tries: List<(manor.Room, Action)>) {
+  lived = day.replay(muddle_through(tries))
+  for spot in Spot.all {
+    :footprints(stain) = lived.house().trace(spot) else continue
+    expect lived.cause_of(spot) is some(at)
+      and lived.soiling_before(at) is some(soiling)
+      and lived.diary[soiling].house.soles?.stain == stain
+  }
+}
