@@ -5,6 +5,7 @@ part messes, damage
 import ./hours { Dial, Time }
 import ./house { House, Soles }
 import ./manor { Item, Room, Spot, Stain }
+import ./prose
 
 pub type Action =
   | go(Room)
@@ -61,7 +62,7 @@ pub fn perform(edit house: House, action: Action) -> Text {
 
 fn refusal(reason: Str) -> Refusal { Refusal { reason } }
 
-fn need_spot(house: House, spot: Spot) {
+pub fn need_spot(house: House, spot: Spot) {
   if spot.room != house.here {
     fail refusal("You'd have to be in the {spot.room.name} for that.")
   }
@@ -72,11 +73,7 @@ fn need_item(house: House, item: Item) {
 }
 
 fn missing(house: House, item: Item) -> Refusal {
-  refusal(match house.place_of(item) {
-    :carried => "You already have the {item.name}."
-    :loose(room) => "The {item.name} is in the {room.name}."
-    :inside(spot) => "The {item.name} is {spot.preposition} the {spot.noun}."
-  })
+  refusal(prose.whereabouts(item, house.place_of(item)))
 }
 
 fn need_access(house: House, nook: Spot) {

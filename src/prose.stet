@@ -1,7 +1,7 @@
 // How the house is put into words.
 import ./hours
 import ./house { Trace }
-import ./manor { Item, Room, Spot }
+import ./manor { Item, Place, Room, Spot }
 
 // Says all that a trace holds and no more, so two traces look alike just when they count alike.
 pub fn trace(spot: Spot, seen: Trace) -> Text {
@@ -61,6 +61,14 @@ pub table item(which: Item) -> Str {
   :duck      => "A rubber duck. It has seen things."
   :flowerpot => "A flowerpot, in which somebody is growing mud."
   :gnome     => "A solid concrete gnome, with no alibi."
+}
+
+pub fn whereabouts(which: Item, place: Place) -> Text {
+  match place {
+    :carried => "You have the {which.name}."
+    :loose(there) => "The {which.name} is in the {there.name}."
+    :inside(nook) => "The {which.name} is {nook.preposition} the {nook.noun}."
+  }
 }
 
 // Joins names as in "the key, the hat and the cat".

@@ -1,0 +1,112 @@
+// One game, from the investigation to the report. It takes a line and returns the answer.
+import ./actions { Action, Refusal }
+import ./cases { Case }
+import ./commands { Command }
+import ./day { Day }
+import ./hours
+import ./house { House }
+import ./manor { Room, Spot }
+import ./notebook { Notebook }
+import ./prose
+import ./report
+import ./screens
+
+type Phase = today(Room) | tomorrow(Day) | closed
+
+pub type Game { notes: Notebook, phase: Phase }
+
+pub fn Game.new(case: Case) -> Game {
+  Game { notes: Notebook.new(case.evening()), phase: :today(:hall) }
+}
+
+pub fn Game.is_over(self) -> Bool { @phase is :closed }
+
+// The house as the detective finds it now. Today's has none of tomorrow's traces in it.
+fn Game.house(self) -> House {
+  match @phase {
+    :today(here) => House { here }
+    :tomorrow(lived) => lived.house()
+    :closed => panic("no command is taken once the game is over")
+  }
+}
+
+pub fn Game.prompt(self) -> Text {
+  house = @house()
+  "[{if @phase is :today(_) { "today" } else { hours.text(house.now) }}, {house.here.name}]"
+}
+
+pub fn Game.look(self) -> Text {
+  if @phase is :today(here) { screens.room_today(here, @notes) } else { screens.room(@house()) }
+}
+
+pub fn Game.respond(edit self, line: Str) -> Text {
+  command = commands.parse(line, @house())
+  match command {
+    :act(action) => @act(action)
+    :look => @look()
+    :examine(spot) => @examine([spot])
+    :examine_all => @examine(@house().here.spots())
+    :examine_item(item) => screens.item(@house(), item)
+    :inventory => screens.inventory(@house())
+    :notes => screens.clues(@notes, if @phase is :today(_) { none } else { @house() })
+    :map => screens.map
+    :help => screens.help
+    :sleep => @sleep()
+    :finish => @finish()
+    :quit => {
+      @phase = :closed
+      "You leave tomorrow to fend for itself."
+    }
+  }
+}
+
+fn refusal(reason: Str) -> Refusal { Refusal { reason } }
+
+// Only today's examining makes clues. Tomorrow's just shows how things stand.
+fn Game.examine(edit self, spots: [Spot]) -> Text {
+  house = @house()
+  for spot in spots { actions.need_spot(house, spot) }
+  if @phase is not :today(_) {
+    return spots.map(spot => prose.trace(spot, house.trace(spot))).join("\n")
+  }
+
+  var text = ""
+  for spot in spots { text.add("{prose.trace(spot, @notes.examine(spot))}\n") }
+  "{text}* Noted, and now it has to come true. ({@notes.clues.size.with_noun("clue", "clues")})"
+}
+
+fn Game.act(edit self, action: Action) -> Text {
+  if edit @phase is :tomorrow(lived) {
+    text = live(edit lived, @notes, action)
+    return if lived.is_over() { "{text}\n\n{@finish()}" } else { text }
+  }
+
+  :go(room) =
+    action else fail refusal("Today you only look. There'll be time for that after you SLEEP.")
+  @phase = :today(room)
+  @look()
+}
+
+fn live(edit lived: Day, notes: Notebook, action: Action) -> Text {
+  before = copy lived.house()
+  known = lived.diary.size
+  lived.act(action)
+  var text = lived.diary[known..].map(event => event.story).join("\n")
+  if action is :go(_) { text.add("\n{screens.surroundings(lived.house())}") }
+  text + screens.progress(notes, before, lived.house())
+}
+
+fn Game.sleep(edit self) -> Text {
+  if @phase is not :today(_) { fail refusal("Not on duty. To let the day run out, FINISH.") }
+  @phase = :tomorrow(Day.new())
+  "{screens.dawn}\n\n{screens.clues(@notes, @house())}\n\n{@look()}"
+}
+
+fn Game.finish(edit self) -> Text {
+  :tomorrow(lived) =
+    edit @phase else fail refusal("There's tomorrow to get through first. SLEEP when you're ready.")
+  lived.finish()
+  text = report.closing(@notes, lived)
+  @phase = :closed
+  "Six o'clock. The family comes home, and you gather them in the parlour.\n\nTHE CLOSING REPORT\n\n{text}"
+}

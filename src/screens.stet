@@ -1,0 +1,128 @@
+// What the game says when it isn't telling of an action.
+import unicode
+import ./cases { Case }
+import ./house { House }
+import ./manor { Direction, Item, Room }
+import ./notebook { Notebook }
+import ./prose
+
+pub fn opening(case: Case) -> Text {
+  """
+    TOMORROW'S FOOTPRINTS
+    Case {case.number}: {case.incident.title}
+
+    The telegram said SOMETHING DREADFUL WILL HAVE HAPPENED TO THE {unicode.upper(case.incident.spot.noun)} STOP COME YESTERDAY. So here you are at Foregone Manor, a day early, and the evidence has got here first.
+
+    Whatever you EXAMINE today has to be true at six tomorrow evening, even if it's only that a thing is unharmed. Whatever you don't examine is free. When you've seen as much as you dare, SLEEP. (HELP lists the commands.)
+    """
+}
+
+pub const dawn = """
+  TOMORROW
+
+  Nine o'clock. The house is spotless, the family is out until six, and no criminal has turned up. It dawns on you who is going to have to do it all.
+
+  Each action takes five minutes. At noon the cat will wreck something wherever he's loose, and just now he's in the kitchen with the cake. NOTES shows what has to come true, and FINISH skips to the evening.
+  """
+
+pub const help = """
+  Any time
+    LOOK, EXAMINE CLOCK (or X CLOCK), X FLOOR, X ALL, X POKER
+    GO TO KITCHEN, or NORTH, SOUTH, EAST, WEST, UP, DOWN
+    MAP, NOTES, INVENTORY, HELP, QUIT
+  Today
+    SLEEP ends the investigation
+  Tomorrow, for example
+    TAKE KEY, DROP KEY, PUT HAT ON STATUE, OPEN SAFE
+    KICK VASE, HIT WINDOW WITH POKER, THROW KIPPER AT CAKE
+    SPILL FLOUR, DRAW ON PORTRAIT WITH INK, WRITE BOO ON MIRROR WITH JAM
+    STEP IN POND, WIPE FEET, MOP FLOOR, RUN BATH
+    STOP CLOCK, SET CLOCK TO 3:15, WIND CLOCK, WAIT UNTIL 10:30
+    SING, DANCE, PLAY PIANO, EAT CAKE, FEED CAT
+    FINISH lets the day run out, and brings the report
+  """
+
+pub const map = """
+             bathroom
+                | (upstairs)
+    study ---- hall ---- parlour
+                |           |
+             kitchen ---- garden
+  """
+
+// The shimmer says only where to look. It binds nothing, so the detective may walk on by.
+pub fn room_today(here: Room, notes: Notebook) -> Text {
+  shimmering =
+    here.spots().filter(spot => notes.foreseen.is_disturbed(spot) and not notes.clues.has(spot))
+  shimmer = if shimmering.is_empty() {
+    ""
+  } else {
+    "\nTomorrow shimmers about {prose.listing(shimmering.map(spot => spot.noun))}."
+  }
+
+  room(House { here }) + shimmer
+}
+
+pub fn room(house: House) -> Text {
+  "{unicode.upper(house.here.name)}\n{prose.room(house.here)}\n{surroundings(house)}"
+}
+
+pub fn surroundings(house: House) -> Text {
+  exits =
+    Direction.all.filter_map(way => house.here.beyond(way).map(next => "{next.name} ({way.name})"))
+  loose = house.items_at(:loose(house.here))
+  things = if loose.is_empty() { "" } else { "You see {names(loose)}.\n" }
+  "{things}Exits: {exits.join(", ")}."
+}
+
+fn names(items: [Item]) -> Text { prose.listing(items.map(item => item.name)) }
+
+pub fn item(house: House, which: Item) -> Text {
+  "{prose.item(which)}\nJust now: {prose.whereabouts(which, house.place_of(which))}"
+}
+
+pub fn inventory(house: House) -> Text {
+  carried = house.items_at(:carried)
+  load = if carried.is_empty() { "nothing but your notebook" } else { names(carried) }
+  shoes = house.soles?.stain.adjective else "clean"
+  "You're carrying {load}. Your shoes are {shoes}."
+}
+
+// Lists the clues. Given tomorrow's house, it ticks those that hold so far.
+pub fn clues(notes: Notebook, house: House?) -> Text {
+  if notes.clues.is_empty() {
+    return "Your notebook is empty, so tomorrow is entirely free."
+  }
+
+  var text = "At six tomorrow evening:"
+  if house is not none { text = "At six this evening ([x] holds for now):" }
+  for spot in notes.clues {
+    bullet = if house is some(now) {
+      if notes.paradoxes(now).has(spot) { "[ ]" } else { "[x]" }
+    } else {
+      "-"
+    }
+
+    text.add("\n  {bullet} {prose.trace(spot, notes.foreseen.trace(spot))}")
+  }
+
+  text
+}
+
+// Remarks on the clues that an action has made true, or spoiled.
+pub fn progress(notes: Notebook, before: House, after: House) -> Text {
+  (were, are) = (notes.paradoxes(before), notes.paradoxes(after))
+  var text = ""
+  for spot in notes.clues {
+    if were.has(spot) and not are.has(spot) { text.add("\n* Just as you saw it: the {spot.noun}.") }
+    if are.has(spot) and not were.has(spot) {
+      text.add("\n* Time creaks. That's not how you saw the {spot.noun}.")
+    }
+  }
+
+  if are.is_empty() and not were.is_empty() {
+    text.add("\n* Every clue holds for now. FINISH when you're ready.")
+  }
+
+  text
+}
