@@ -12,7 +12,7 @@ pub type Action =
   | pick_up(Item)
   | drop(Item)
   | put(Item, Spot)
-  | unlock_safe
+  | unlock_safe(Item?)
   | step_in(Spot)
   | dance
   | wipe_feet
@@ -39,7 +39,7 @@ pub fn perform(edit house: House, action: Action) -> Text {
     :pick_up(item) => pick_up(edit house, item)
     :drop(item) => drop(edit house, item)
     :put(item, spot) => put(edit house, item, spot)
-    :unlock_safe => unlock_safe(edit house)
+    :unlock_safe(tool) => unlock_safe(edit house, tool)
     :step_in(spot) => step_in(edit house, spot)
     :dance => dance(edit house)
     :wipe_feet => wipe_feet(edit house)
@@ -62,11 +62,13 @@ pub fn perform(edit house: House, action: Action) -> Text {
 
 fn refusal(reason: Str) -> Refusal { Refusal { reason } }
 
-pub fn need_spot(house: House, spot: Spot) {
-  if spot.room != house.here {
-    fail refusal("You'd have to be in the {spot.room.name} for that.")
+pub fn need_room(house: House, room: Room) {
+  if room != house.here {
+    fail refusal("You'd have to be in the {room.name} for that.")
   }
 }
+
+fn need_spot(house: House, spot: Spot) { need_room(house, spot.room) }
 
 fn need_item(house: House, item: Item) {
   if not house.is_at_hand(item) { fail missing(house, item) }
@@ -130,6 +132,7 @@ fn put(edit house: House, item: Item, spot: Spot) -> Text {
   need_spot(house, spot)
   if spot.kind == :floor { return drop(edit house, item) }
   need_item(house, item)
+  if spot == :portrait and item.stain is not none { return daub(edit house, item, spot) }
   if spot.kind == :soft {
     house.move(item, :loose(house.here))
     return "You set the {item.name} down on the {spot.noun}. {strike(edit house, spot)}"
@@ -160,15 +163,15 @@ table manner(nook: Spot) -> Str {
   else       => "."
 }
 
-fn unlock_safe(edit house: House) -> Text {
+fn unlock_safe(edit house: House, chosen: Item?) -> Text {
   need_spot(house, :safe)
   if house.is_safe_unlocked { fail refusal("The safe is unlocked already.") }
-  story = if house.is_at_hand(:key) {
-    "You unlock the safe with the key."
-  } else if house.is_at_hand(:poker) {
-    "You reason with the safe, using the poker, until the lock gives way."
-  } else {
-    fail refusal("You'd need the key, or else the poker.")
+  tool = chosen else [Item.key, :poker].first_where(item => house.is_at_hand(item))
+  if tool is some(item) { need_item(house, item) }
+  story = match tool {
+    some(:key) => "You unlock the safe with the key."
+    some(:poker) => "You reason with the safe, using the poker, until the lock gives way."
+    else => fail refusal("You'd need the key, or else the poker.")
   }
 
   house.is_safe_unlocked = true

@@ -8,7 +8,7 @@ test "the ruby can be moved from the safe to the teapot" {
   house = after([
     :pick_up(:key),
     :go(:study),
-    :unlock_safe,
+    :unlock_safe(none),
     :pick_up(:ruby),
     :go(:hall),
     :go(:kitchen),
@@ -21,9 +21,10 @@ test "the ruby can be moved from the safe to the teapot" {
 
 test "the safe needs the key or the poker" {
   expect after([:go(:study), :pick_up(:ruby)]) fails Refusal { .. }
-  expect after([:go(:study), :unlock_safe]) fails Refusal { .. }
-  forced = after([:go(:parlour), :pick_up(:poker), :go(:hall), :go(:study), :unlock_safe])
+  expect after([:go(:study), :unlock_safe(none)]) fails Refusal { .. }
+  forced = after([:go(:parlour), :pick_up(:poker), :go(:hall), :go(:study), :unlock_safe(none)])
   expect forced.is_safe_unlocked
+  expect after([:pick_up(:key), :go(:study), :unlock_safe(:ink)]) fails Refusal { .. }
 }
 
 test "nothing is done from another room" {
@@ -79,6 +80,7 @@ test "cleaning takes the mop" {
 
 test "the portrait takes a moustache, and the mirror a message that rinses off" {
   expect after([:go(:study), :daub(:ink, :portrait)]).trace(:portrait) == :moustache(:ink)
+  expect after([:go(:study), :put(:ink, :portrait)]).trace(:portrait) == :moustache(:ink)
   note: List<Action> = [
     :go(:kitchen),
     :pick_up(:jam),

@@ -92,7 +92,7 @@ fn Culprit.commit_incident(edit self) {
     :theft => {
       @fetch(@pick([Item.key, :poker]))
       @walk_to(:study)
-      @act(:unlock_safe)
+      @act(:unlock_safe(none))
       @hide(:ruby)
     }
     :breakage | :collapse => @smash(@incident.spot)

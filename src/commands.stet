@@ -17,6 +17,8 @@ pub type Command =
   | notes
   | map
   | help
+  | hint
+  | undo
   | sleep
   | finish
   | quit
@@ -83,7 +85,8 @@ fn mentions(said: [Text], here: Room) -> Mentions {
     }
   }
 
-  if has_floor and found.spot is none { found.spot = (found.room else here).floor }
+  // In "the hall floor", the room is only a part of the spot's name.
+  if has_floor and found.spot is none { found.spot = (found.room.take() else here).floor }
   found
 }
 
@@ -109,6 +112,8 @@ fn interpret(verb: Verb, word: Str, found: Mentions, house: House) -> Command {
     :notes => :notes
     :map => :map
     :help => :help
+    :hint => :hint
+    :undo => :undo
     :sleep => :sleep
     :finish if found == (Mentions {}) => :finish
     :quit => :quit
@@ -137,6 +142,9 @@ fn examine(found: Mentions, here: Room) -> Command {
 }
 
 fn action(verb: Verb, word: Str, found: Mentions, house: House) -> Action {
+  if found.has_everything { fail refusal("One thing at a time, please.") }
+  if found.has_shoes and verb != :clean { fail refusal("Your shoes pick up what you STEP IN.") }
+  if found.room is some(room) { actions.need_room(house, room) }
   match (verb, found.item(), found.spot) {
     (:step, _, some(spot)) => :step_in(spot)
     (:step, some(item), none)
@@ -146,15 +154,17 @@ fn action(verb: Verb, word: Str, found: Mentions, house: House) -> Action {
     (:get, none, some(spot)) => fail refusal("The {spot.noun} had better stay put.")
     (:put, some(item), some(spot)) => :put(item, spot)
     (:put, some(item), none) => :drop(item)
-    (:open, _, some(:safe)) | (:use, some(:key | :poker), some(:safe)) => :unlock_safe
+    (:open, tool, some(:safe)) => :unlock_safe(tool)
+    (:use, some(tool), some(:safe)) => :unlock_safe(tool)
     (:hit, weapon, some(spot)) => :hit(spot, weapon)
     (:hit, some(item), none) => fail refusal("The {item.name} has done nothing to deserve it.")
     (:throw, some(item), spot) => :throw(item, spot else house.here.floor)
     (:pour, some(item), spot) => :daub(item, spot else house.here.floor)
     (:draw, item, some(spot)) => :daub(item else pigment(house), spot)
-    (:clean, _, _) if found.has_shoes => :wipe_feet
+    (:clean, none, _) if found.has_shoes => :wipe_feet
+    (:clean, some(_), _) if found.has_shoes => fail refusal("Just WIPE FEET will do.")
     (:clean, some(:jug), some(spot)) => :daub(:jug, spot)
-    (:clean | :use, some(:mop), spot) | (:clean, _, spot) => :clean(spot else house.here.floor)
+    (:clean | :use, some(:mop), spot) | (:clean, none, spot) => :clean(spot else house.here.floor)
     (:wind, _, some(:clock)) | (:use, some(:key), some(:clock)) => :wind_clock
     (:use, some(item), some(spot)) if spot.kind == :nook => :put(item, spot)
     (:use, some(item), some(spot)) => if item.stain is none {
@@ -169,7 +179,8 @@ fn action(verb: Verb, word: Str, found: Mentions, house: House) -> Action {
     (:eat, some(_), _) => fail refusal("Not on duty. You might make an exception for cake.")
     (:feed, some(:cat), none | some(:cake)) => :feed_cat
     (:flood, none | some(:jug), none | some(:bath)) => :run_bath
-    (:stop, _, some(:clock)) => :stop_clock
+    (:stop, none, some(:clock)) => :stop_clock
+    (:stop, some(item), some(:clock)) => :hit(:clock, item)
     else => fail refusal("I can't tell what you want to {word}, or how. HELP has examples.")
   }
 }
@@ -259,7 +270,8 @@ pub fn spell(deed: Action) -> Text {
     :pick_up(item) => "take the {item.name}"
     :drop(item) => "drop the {item.name}"
     :put(item, spot) => "put the {item.name} {spot.preposition} the {spot.noun}"
-    :unlock_safe => "open the safe"
+    :unlock_safe(none) => "open the safe"
+    :unlock_safe(some(tool)) => "open the safe with the {tool.name}"
     :step_in(spot) => "step in the {spot.noun}"
     :dance => "dance"
     :wipe_feet => "wipe my feet"

@@ -23,7 +23,8 @@ test "ordinary phrasings are understood" {
     ("spill flour", :daub(:flour, :kitchen_floor)),
     ("mop up the footprints", :clean(:kitchen_floor)),
     ("wipe feet on mat", :wipe_feet),
-    ("use key on safe", :unlock_safe),
+    ("use key on safe", :unlock_safe(:key)),
+    ("stop the clock with the gnome", :hit(:clock, :gnome)),
     ("draw a moustache in soot", :daub(:coal, :portrait)),
     ("write in jam on the mirror: \"buy milk\"", :write("BUY MILK", :jam)),
     ("set the clock to 3.15pm", :set_clock(3 * 60 + 15)),
@@ -55,6 +56,9 @@ test "a line that's only half understood is refused" {
     "wait 9223372036854775807 hours",
     "wait 99999999999999999999999",
     "set jam to 3",
+    "clean the poker",
+    "spill flour in the hall",
+    "pour jam on my shoes",
   )
 
   expect in_room(:kitchen, line) fails Refusal { .. }

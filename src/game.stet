@@ -3,6 +3,7 @@ import ./actions { Action, Refusal }
 import ./cases { Case }
 import ./commands { Command }
 import ./day { Day }
+import ./hints
 import ./hours
 import ./house { House }
 import ./manor { Room, Spot }
@@ -51,6 +52,12 @@ pub fn Game.respond(edit self, line: Str) -> Text {
     :notes => screens.clues(@notes, if @phase is :today(_) { none } else { @house() })
     :map => screens.map
     :help => screens.help
+    :hint => if @phase is :today(_) {
+      hints.for_today
+    } else {
+      hints.for_tomorrow(@notes, @house())
+    }
+    :undo => @undo()
     :sleep => @sleep()
     :finish => @finish()
     :quit => {
@@ -65,7 +72,7 @@ fn refusal(reason: Str) -> Refusal { Refusal { reason } }
 // Only today's examining makes clues. Tomorrow's just shows how things stand.
 fn Game.examine(edit self, spots: [Spot]) -> Text {
   house = @house()
-  for spot in spots { actions.need_spot(house, spot) }
+  for spot in spots { actions.need_room(house, spot.room) }
   if @phase is not :today(_) {
     return spots.map(spot => prose.trace(spot, house.trace(spot))).join("\n")
   }
@@ -94,6 +101,12 @@ fn live(edit lived: Day, notes: Notebook, action: Action) -> Text {
   var text = lived.diary[known..].map(event => event.story).join("\n")
   if action is :go(_) { text.add("\n{screens.surroundings(lived.house())}") }
   text + screens.progress(notes, before, lived.house())
+}
+
+fn Game.undo(edit self) -> Text {
+  :tomorrow(lived) = edit @phase else fail refusal("What you've seen can't be unseen.")
+  if not lived.undo() { fail refusal("You haven't done anything yet.") }
+  "On reflection, you never did that. It's {hours.text(lived.house().now)} again."
 }
 
 fn Game.sleep(edit self) -> Text {

@@ -59,6 +59,22 @@ test "the game remarks on clues as they're made and spoiled" {
   expect game.type_in(["west", "wind clock"]).contains("Every clue holds")
 }
 
+test "undo takes back tomorrow's actions, but not today's clues" {
+  var game = vase_case()
+  expect game.type_in(["east", "x vase", "undo"]) fails Refusal { .. }
+  expect game.type_in(["sleep", "undo"]) fails Refusal { .. }
+  text = game.type_in(["east", "sing", "undo", "throw coal at vase", "finish"])
+  expect text.contains("At 9:05: You throw the coal") and not text.contains("aria")
+}
+
+test "hints are about examined clues, and then warn of the cat" {
+  var game = vase_case()
+  expect game.type_in(["x all", "sleep", "hint"]).contains("the cat is loose in the kitchen")
+  expect game.type_in(["stop clock", "hint"])
+    .ends_with("The clock is ticking.\nWIND it, with the key.")
+  expect game.type_in(["wind clock", "south", "take cat", "hint"]).contains("FINISH")
+}
+
 test "the day ends by itself at six" {
   var game = vase_case()
   expect game.type_in(["east", "x vase", "sleep", "wait until 5:58", "dance"])

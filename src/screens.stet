@@ -1,6 +1,7 @@
 // What the game says when it isn't telling of an action.
 import unicode
 import ./cases { Case }
+import ./hints
 import ./house { House }
 import ./manor { Direction, Item, Room }
 import ./notebook { Notebook }
@@ -22,14 +23,14 @@ pub const dawn = """
 
   Nine o'clock. The house is spotless, the family is out until six, and no criminal has turned up. It dawns on you who is going to have to do it all.
 
-  Each action takes five minutes. At noon the cat will wreck something wherever he's loose, and just now he's in the kitchen with the cake. NOTES shows what has to come true, and FINISH skips to the evening.
+  Each action takes five minutes. At noon the cat will wreck something wherever he's loose, and just now he's in the kitchen with the cake. NOTES shows what has to come true, HINT suggests how, and FINISH skips to the evening.
   """
 
 pub const help = """
   Any time
     LOOK, EXAMINE CLOCK (or X CLOCK), X FLOOR, X ALL, X POKER
     GO TO KITCHEN, or NORTH, SOUTH, EAST, WEST, UP, DOWN
-    MAP, NOTES, INVENTORY, HELP, QUIT
+    MAP, NOTES, INVENTORY, HINT, HELP, QUIT
   Today
     SLEEP ends the investigation
   Tomorrow, for example
@@ -39,6 +40,7 @@ pub const help = """
     STEP IN POND, WIPE FEET, MOP FLOOR, RUN BATH
     STOP CLOCK, SET CLOCK TO 3:15, WIND CLOCK, WAIT UNTIL 10:30
     SING, DANCE, PLAY PIANO, EAT CAKE, FEED CAT
+    UNDO takes back an action
     FINISH lets the day run out, and brings the report
   """
 
@@ -120,9 +122,7 @@ pub fn progress(notes: Notebook, before: House, after: House) -> Text {
     }
   }
 
-  if are.is_empty() and not were.is_empty() {
-    text.add("\n* Every clue holds for now. FINISH when you're ready.")
-  }
+  if are.is_empty() and not were.is_empty() { text.add("\n* {hints.all_clear(after)}") }
 
   text
 }

@@ -32,6 +32,8 @@ pub table Verb | phrases: Str {
   notes        | "notes|notebook|clues"
   map          | "map|m|exits"
   help         | "help|commands"
+  hint         | "hint|hints|think"
+  undo         | "undo|oops"
   sleep        | "sleep|bed|tomorrow"
   finish       | "finish|report|done|end"
   quit         | "quit|q"
@@ -41,7 +43,7 @@ pub type Noun = item(Item) | spot(Spot) | room(Room) | way(Direction) | floor | 
 
 const fillers = "the|a|an|my|some|of|to|at|in|into|inside|on|onto|over|under|underneath|through|with|using|from|off|out|"
   + "and|top|stone|rubber|ming|grandfather|anniversary|prize|great|wet|muddy|floury|inky|jammy|sooty|"
-  + "bottle|jar|sack|bag|lump|room|please|song|around"
+  + "bottle|jar|sack|bag|lump|room|please|me|song|around"
 
 fn is_among(word: Str, phrases: Str) -> Bool { phrases.split('|').has(word) }
 
