@@ -49,7 +49,11 @@ pub fn Game.respond(edit self, line: Str) -> Text {
     :examine_all => @examine(@house().here.spots())
     :examine_item(item) => screens.item(@house(), item)
     :inventory => screens.inventory(@house())
-    :notes => screens.clues(@notes, if @phase is :today(_) { none } else { @house() })
+    :notes => if @phase is :today(_) {
+      screens.clues_today(@notes)
+    } else {
+      screens.clues_tomorrow(@notes, @house())
+    }
     :map => screens.map
     :help => screens.help
     :hint => if @phase is :today(_) {
@@ -112,7 +116,7 @@ fn Game.undo(edit self) -> Text {
 fn Game.sleep(edit self) -> Text {
   if @phase is not :today(_) { fail refusal("Not on duty. To let the day run out, FINISH.") }
   @phase = :tomorrow(Day.new())
-  "{screens.dawn}\n\n{screens.clues(@notes, @house())}\n\n{@look()}"
+  "{screens.dawn}\n\n{screens.clues_tomorrow(@notes, @house())}\n\n{@look()}"
 }
 
 fn Game.finish(edit self) -> Text {

@@ -55,7 +55,12 @@ test "the game remarks on clues as they're made and spoiled" {
   expect game.type_in(["x clock", "east", "x vase", "sleep", "stop clock"])
     .contains("not how you saw the clock")
   expect game.type_in(["east", "sing"]).contains("Just as you saw it: the vase")
-  expect game.respond("notes").ends_with("[ ] The clock is ticking.\n  [x] The vase is smashed.")
+  expect game.respond("notes") == """
+    True now, and has to stay so:
+      - The vase is smashed.
+    Has to come true by six:
+      - The clock is ticking.
+    """
   expect game.type_in(["west", "wind clock"]).contains("Every clue holds")
 }
 

@@ -3,7 +3,7 @@ import unicode
 import ./cases { Case }
 import ./hints
 import ./house { House }
-import ./manor { Direction, Item, Room }
+import ./manor { Direction, Item, Room, Spot }
 import ./notebook { Notebook }
 import ./prose
 
@@ -73,7 +73,7 @@ pub fn surroundings(house: House) -> Text {
   exits =
     Direction.all.filter_map(way => house.here.beyond(way).map(next => "{next.name} ({way.name})"))
   loose = house.items_at(:loose(house.here))
-  things = if loose.is_empty() { "" } else { "You see {names(loose)}.\n" }
+  things = if loose.is_empty() { "" } else { "Lying about just now: {names(loose)}.\n" }
   "{things}Exits: {exits.join(", ")}."
 }
 
@@ -90,25 +90,32 @@ pub fn inventory(house: House) -> Text {
   "You're carrying {load}. Your shoes are {shoes}."
 }
 
-// Lists the clues. Given tomorrow's house, it ticks those that hold so far.
-pub fn clues(notes: Notebook, house: House?) -> Text {
-  if notes.clues.is_empty() {
-    return "Your notebook is empty, so tomorrow is entirely free."
+const no_clues = "Your notebook is empty, so tomorrow is entirely free."
+
+pub fn clues_today(notes: Notebook) -> Text {
+  if notes.clues.is_empty() { return no_clues }
+  "At six tomorrow evening:{bullets(notes, notes.clues)}"
+}
+
+// What's left to do comes last, where it's nearest to the prompt.
+pub fn clues_tomorrow(notes: Notebook, house: House) -> Text {
+  if notes.clues.is_empty() { return no_clues }
+  unmet = notes.paradoxes(house)
+  met = notes.clues.filter(spot => not unmet.has(spot))
+  var lists = List<Text>()
+  if not met.is_empty() {
+    lists.push("True now, and has to stay so:{bullets(notes, met)}")
   }
 
-  var text = "At six tomorrow evening:"
-  if house is not none { text = "At six this evening ([x] holds for now):" }
-  for spot in notes.clues {
-    bullet = if house is some(now) {
-      if notes.paradoxes(now).has(spot) { "[ ]" } else { "[x]" }
-    } else {
-      "-"
-    }
-
-    text.add("\n  {bullet} {prose.trace(spot, notes.foreseen.trace(spot))}")
+  if not unmet.is_empty() {
+    lists.push("Has to come true by six:{bullets(notes, unmet)}")
   }
 
-  text
+  lists.join("\n")
+}
+
+fn bullets(notes: Notebook, spots: [Spot]) -> Text {
+  spots.map(spot => "\n  - {prose.trace(spot, notes.foreseen.trace(spot))}").join("")
 }
 
 // Remarks on the clues that an action has made true, or spoiled.
