@@ -107,7 +107,7 @@ fn interpret(verb: Verb, word: Str, found: Mentions, house: House) -> Command {
     :look => if found == (Mentions {}) { :look } else { examine(found, house.here) }
     :examine => examine(found, house.here)
     :open if found.spot is some(spot) and spot != :safe and spot.kind == :nook => :examine(spot)
-    :stroke => fail refusal("It's taken as no more than its due.")
+    :stroke => fail refusal("There, there. It doesn't advance the case.")
     :inventory => :inventory
     :notes => :notes
     :map => :map

@@ -91,7 +91,7 @@ fn play_piano(edit house: House) -> Text {
       edit house,
       "You play the piano, and the {item.name} inside it sets up a dreadful buzz",
     )
-    else => "You play a little Chopin. It sounds better with nothing inside the piano, if less destructive."
+    else => "You play a little Chopin. With something inside it, this piano could shatter china."
   }
 }
 

@@ -41,7 +41,27 @@ pub fn Game.look(self) -> Text {
 }
 
 pub fn Game.respond(edit self, line: Str) -> Text {
-  command = commands.parse(line, @house())
+  // A refused line costs nothing.
+  claim if fails { identical(self, old self) }
+
+  @obey(commands.parse(line, @house()))
+}
+
+fn Game.obey(edit self, command: Command) -> Text {
+  claim if fails { identical(self, old self) }
+
+  // What a clue demands never changes.
+  claim identical(@notes.foreseen, old @notes.foreseen)
+
+  // A detail becomes a clue just when it's examined, in its own room, on the first day. It stays
+  // one.
+  claim every spot: Spot {
+    @notes.clues.has(spot)
+      == ((old @notes.clues).has(spot)
+        or (old @phase == :today(spot.room)
+          and (command == :examine(spot) or command == :examine_all)))
+  }
+
   match command {
     :act(action) => @act(action)
     :look => @look()
