@@ -11,3 +11,17 @@
 4. Every clue that I examined has to come true, just as I saw it. If one doesn't, the report lists it as a paradox.
 5. The report explains each clue by what really happened on my day, and never by something that I took back or that was later covered up.
 6. A command that's refused or misunderstood costs me nothing: no time passes and nothing changes.
+
+## Other rules
+- The details are each room's floor and fittings. Where a loose item lies is never a clue, but what's in, on or under a fitting is.
+- A clue is just what its sentence says, such as the stain of the footprints, the minute on the clock, or the words on the mirror. Capitals and punctuation in a message don't count.
+- On the first day, a shimmer marks each unexamined detail that the case changes. Neither the shimmer nor the opening telegram binds anything.
+- The first day has no time limit, and the detective can go straight to any room, but can't touch anything or unsee a clue. Examining on the second day binds nothing.
+- The second day runs from 9:00 to 6:00. An action happens at the time shown and takes five minutes. Looking, notes and hints take none, and walking is one room at a time.
+- An item can be used if it's carried or lying in the room. There's no limit on what's carried, a hiding place holds one item, and ink, jam and the like never run out.
+- Dirty shoes mark the next two floors. New footprints replace old ones. A spill dirties the shoes of whoever makes it or walks in, and stays until it's mopped, rinsed, covered by another or danced into footprints.
+- What's smashed, flattened or eaten can't be mended. `undo` takes back the second day's actions one at a time, with no penalty, until the report is given.
+- The clock can be stopped by hand or by a blow. With the key, it can be set to any time or started again.
+- At noon the cat damages one thing in the room where he's loose, even if the day was finished earlier. He does nothing if he's carried or put away.
+- The rank depends only on the number of paradoxes, and on how many of the case's traces were examined.
+- `quit`, or the end of the input, ends the game with no report and exit code 0. Nothing is saved. A wrong option or unreadable input exits with 2.
