@@ -3,7 +3,7 @@
 part messes, damage
 
 import ./hours { Dial, Time }
-import ./house { House, Soles }
+import ./house { House, Message, Soles }
 import ./manor { Item, Room, Spot, Stain }
 import ./prose
 
@@ -18,7 +18,7 @@ pub type Action =
   | wipe_feet
   | run_bath
   | daub(Item, Spot)
-  | write(Text, Item)
+  | write(Message, Item)
   | clean(Spot)
   | hit(Spot, Item?)
   | throw(Item, Spot)

@@ -2,7 +2,7 @@
 import random
 import ./actions { Action }
 import ./day { Day }
-import ./house { House }
+import ./house { House, Message }
 import ./manor { Item, Room, Spot }
 
 // There are few enough cases for the tests to solve every one.
@@ -32,7 +32,7 @@ type Errand = incident | trail | spill | hide | smash | doodle | scrawl | stop_c
 
 const side_errands = 5
 
-const messages: List<Text> = [
+const messages: List<Message> = [
   "RHUBARB", "BEWARE", "NOT THE BUTLER", "BUY MILK", "SORRY", "TOO LATE", "IT WAS THE DUCK",
   "BEHIND YOU",
 ]

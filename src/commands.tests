@@ -69,3 +69,10 @@ test "no line makes the parser panic" (verb: Verb, rest: Text, room: Room) {
     _ = in_room(room, "{phrase} {rest}") catch _ { continue }
   }
 }
+
+test "a message loses its punctuation, whatever is typed" (typed: Text) {
+  expect in_room(:study, "write - You saw: it") == :act(:write("YOU SAW IT", :ink))
+  if (in_room(:study, "write {typed}") catch _ { :look }) is :act(:write(message, _)) {
+    expect not message.has('-') and not message.has('\n')
+  }
+}

@@ -2,6 +2,11 @@
 import ./hours { Dial, Time }
 import ./manor { Item, Place, Room, Spot, Stain }
 
+// What can be written on the mirror. It has no small letters or punctuation, apart from the colon
+// in a time, so two messages that read alike are equal, and none can pass for a part of the report.
+pub type Message = Text
+  where it.bytes.all(byte => byte >= 128 or byte is 'A'..='Z' | '0'..='9' | ' ' | ':')
+
 // All that can be learned by examining one spot. It never says how the spot came to be that way.
 pub type Trace =
   | plain
@@ -9,7 +14,7 @@ pub type Trace =
   | footprints(Stain)
   | spill(Stain)
   | moustache(Stain)
-  | writing(Text, Stain)
+  | writing(Message, Stain)
   | stopped(Dial)
   | ruined
   | nibbled

@@ -100,7 +100,7 @@ fn daub(edit house: House, item: Item, spot: Spot) -> Text {
   spill(edit house, stain, story)
 }
 
-fn write(edit house: House, message: Str, item: Item) -> Text {
+fn write(edit house: House, message: Message, item: Item) -> Text {
   need_spot(house, :mirror)
   need_item(house, item)
   stain = stain_of(item)
