@@ -1,3 +1,5 @@
+import ./rulebook { Model }
+
 test "every case can be played, has its incident, and leaves plenty to find" {
   set_time_limit(120s)
   for number in 1..=count {
@@ -6,6 +8,21 @@ test "every case can be played, has its incident, and leaves plenty to find" {
     changed = Spot.all.filter(spot => evening.is_disturbed(spot))
     expect changed.has(case.incident.spot)
     expect changed.size >= 4
+  }
+}
+
+test "every case's clues are what the rulebook makes of its day" {
+  set_time_limit(120s)
+  for number in 1..=count {
+    case = generate(number)
+    var model = Model {}
+    for action in case.script {
+      expect model.allows(action)
+      model.act(action)
+    }
+
+    model.finish()
+    model.expect_like(case.evening())
   }
 }
 

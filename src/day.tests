@@ -1,3 +1,9 @@
+import random
+import ./helpers
+import ./house { Trace }
+import ./manor { Room }
+import ./rulebook { Model }
+
 fn lived(actions: [Action]) -> Day {
   var day = Day.new()
   for action in actions { day.act(action) }
@@ -28,6 +34,49 @@ test "the cat does no harm while he's carried or put away" {
 test "the cat stops the clock at noon, however long the wait" {
   day = replay([:go(:kitchen), :pick_up(:cat), :go(:hall), :drop(:cat)])
   expect day.house().trace(:clock) == :stopped(0)
+}
+
+// Carries the cat to a room, and lets him go.
+fn with_cat_in(room: Room) -> List<Action> {
+  walk = Room.kitchen.route_to(room).map(next => Action.go(next))
+  fetch: List<Action> = [:go(:kitchen), :pick_up(:cat)]
+  fetch + walk + [:drop(:cat)]
+}
+
+test "the cat damages one thing, at noon, in whichever room he's loose" {
+  (room, prey, damage): (Room, Spot, Trace) = each(
+    (:hall, :clock, :stopped(0)),
+    (:study, :window, :ruined),
+    (:parlour, :vase, :ruined),
+    (:kitchen, :cake, :nibbled),
+    (:bathroom, :mirror, :ruined),
+    (:garden, :begonias, :ruined),
+  )
+
+  var day = lived(with_cat_in(room) + [:wait_until(11 * 60 + 59)])
+  expect not Spot.all.any(spot => day.house().is_disturbed(spot))
+  day.act(:wait_until(12 * 60))
+  expect Spot.all.filter(spot => day.house().is_disturbed(spot)) == [prey]
+  expect day.house().trace(prey) == damage
+  expect day.cause_of(prey) is some(at)
+    and day.diary[at].time == 12 * 60
+    and day.diary[at].story.starts_with("The cat, whom you left at large in the {room.name},")
+}
+
+test "the cat leaves alone what's past harming, and gets no credit for it" {
+  (room, deed): (Room, Action) = each(
+    (:hall, :stop_clock),
+    (:study, :sing),
+    (:parlour, :sing),
+    (:kitchen, :eat_cake),
+    (:kitchen, :hit(:cake, none)),
+    (:bathroom, :sing),
+    (:garden, :step_in(:begonias)),
+  )
+
+  script = with_cat_in(room) + [deed]
+  expect replay(script).house().marks == lived(script).house().marks
+  expect not replay(script).diary.any(event => event.story.contains("wakes at noon"))
 }
 
 test "the cat's turn comes just once" {
@@ -70,3 +119,32 @@ test "a day is just its actions, whatever was refused or undone" (moves: List<Ac
 
   expect day == lived(day.actions())
 }
+
+// Tries whatever comes to mind until six, and now and then takes something back.
+fn follow_the_rulebook(seed: u64) {
+  var rng = random.new(seed), day = Day.new(), model = Model {}, past = List<Model>()
+  while not day.is_over() {
+    if rng.below(20) == 0 {
+      expect day.undo() == not past.is_empty()
+      model = past.pop() else Model {}
+    } else {
+      action = helpers.whim(edit rng, day.house())
+      var is_allowed = true
+      day.act(action) catch _ { is_allowed = false }
+      expect (action, is_allowed) == (action, model.allows(action))
+      if is_allowed {
+        past.push(model)
+        model.act(action)
+      }
+    }
+
+    model.expect_like(day.house())
+  }
+}
+
+test "a thousand busy days go by the rulebook" {
+  set_time_limit(120s)
+  for seed in 0..1000 { follow_the_rulebook(u64(seed)) }
+}
+
+test "any busy day goes by the rulebook" (seed: u64) { follow_the_rulebook(seed) }

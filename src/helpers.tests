@@ -1,0 +1,47 @@
+// Makes up long, busy days. A generated list of actions is mostly refused, since it seldom names
+// what's in the room.
+import random { Rng }
+import ./actions { Action }
+import ./house { House, Message }
+import ./manor { Item, Room, Spot }
+
+pub fn pick<T: Copy>(edit rng: Rng, choices: [T]) -> T {
+  rng.choice(choices) else panic("there's always something to pick")
+}
+
+// Usually picks one of the likely choices, but any choice can come up.
+fn lean<T: Copy>(edit rng: Rng, likely: [T], all: [T]) -> T {
+  if likely.is_empty() or rng.below(8) == 0 { pick(edit rng, all) } else { pick(edit rng, likely) }
+}
+
+const messages: List<Message> = ["BOO", "BUY MILK"]
+
+// Returns an action of any kind, which is likely to be aimed at what's within reach.
+pub fn whim(edit rng: Rng, house: House) -> Action {
+  spot = lean(edit rng, house.here.spots(), Spot.all)
+  item = lean(edit rng, Item.all.filter(item => house.is_at_hand(item)), Item.all)
+  tool: Item? = if rng.below(2) == 0 { none } else { item }
+  match rng.below(36) {
+    0 | 1 | 2 => :pick_up(item)
+    3 => :pick_up(lean(edit rng, house.items_at(:inside(spot)), Item.all))
+    4 => :drop(item)
+    5 | 6 => :put(item, spot)
+    7 => :unlock_safe(tool)
+    8 | 9 => :step_in(spot)
+    10 => :dance
+    11 => :wipe_feet
+    12 => :run_bath
+    13 | 14 => :daub(item, spot)
+    15 => :write(pick(edit rng, messages), item)
+    16 => :clean(spot)
+    17 => :hit(spot, tool)
+    18 | 19 => :throw(item, spot)
+    20 => pick(edit rng, [Action.sing, :play_piano])
+    21 => pick(edit rng, [Action.eat_cake, :feed_cat])
+    22 => :stop_clock
+    23 => :set_clock(rng.below(12 * 60))
+    24 => :wind_clock
+    25 => :wait_until((house.now + rng.between(-2, 12)).clamp(9 * 60, 18 * 60))
+    else => :go(lean(edit rng, Room.all.filter(room => house.here.adjoins(room)), Room.all))
+  }
+}
