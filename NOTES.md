@@ -3,6 +3,7 @@
 ## Open questions
 - **Does seeing that nothing happened count as a clue?** SPEC.md doesn't say. Here it does: a vase that was examined and found whole has to be whole at the end of the day.
 - **When does a clue have to be true?** Here, at six in the evening, when the day ends. A trace that was made and then wiped away doesn't count, and a mess that was cleaned up in time does no harm.
+- **Is a trace "covered up" by another that's just like it?** Here it isn't. If wet footprints are trodden over with wet footprints, the floor hasn't changed, so the report tells of the first.
 
 ## Rules that must always hold
 1. Every case can be solved. Its clues come from a day that I could really play, by typing ordinary commands.
@@ -20,6 +21,7 @@
 - The second day runs from 9:00 to 6:00. An action happens at the time shown and takes five minutes. Looking, notes and hints take none, and walking is one room at a time.
 - An item can be used if it's carried or lying in the room. There's no limit on what's carried, a hiding place holds one item, and ink, jam and the like never run out.
 - Dirty shoes mark the next two floors. New footprints replace old ones. A spill dirties the shoes of whoever makes it or walks in, and stays until it's mopped, rinsed, covered by another or danced into footprints.
+- The report traces footprints to the last thing that dirtied the shoes. A dance in a spill counts as that, so it explains its own footprints.
 - What's smashed, flattened or eaten can't be mended. `undo` takes back the second day's actions one at a time, with no penalty, until the report is given.
 - The clock can be stopped by hand or by a blow. With the key, it can be set to any time or started again.
 - At noon the cat damages one thing in the room where he's loose, even if the day was finished earlier. He does nothing if he's carried or put away.

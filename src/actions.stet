@@ -101,7 +101,7 @@ fn go(edit house: House, room: Room) -> Text {
 
   house.here = room
   if house.trace(room.floor) is :spill(stain) {
-    house.soles = Soles { stain }
+    house.dirty_shoes(stain)
     return "You walk into the {room.name}, and straight through the spilt {stain.name}."
   }
 

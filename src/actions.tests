@@ -68,7 +68,7 @@ test "wiped shoes leave nothing" {
 test "a spill outlasts a walk through it, but not a dance" {
   walk: List<Action> = [:go(:study), :daub(:ink, :study_floor), :wipe_feet, :go(:hall), :go(:study)]
   expect after(walk).trace(:study_floor) == :spill(:ink)
-  expect after(walk).soles == Soles { stain: :ink }
+  expect after(walk).soles == Soles { stain: :ink, since: hours.morning }
   expect after(walk + [:dance]).trace(:study_floor) == :footprints(:ink)
 }
 

@@ -1,13 +1,15 @@
 // Tomorrow as it's lived: time passes, and a diary keeps what happened and how it left the house.
 import ./actions { Action, Refusal }
 import ./hours { Time }
-import ./house { House, Soles }
+import ./house { House }
 import ./manor { Spot }
 
 pub const minutes_per_action = 5
 
 // `house` is as the event left it. An event that the detective didn't choose has no action.
 pub data Event { time: Time, story: Text, house: House, action: Action? = none }
+
+fn Event.dirtied_shoes(self) -> Bool { @house.soles is some(soles) and soles.since == @time }
 
 pub type Day { pub readonly diary: List<Event> } where diary.size > 0
 
@@ -92,11 +94,5 @@ pub fn Day.cause_of(self, spot: Spot) -> Int? {
 
 // Returns the position of the event that most recently dirtied the shoes, up to and including `at`.
 pub fn Day.soiling_before(self, at: Int) -> Int? {
-  for earlier in reverse 1..at + 1 {
-    soles = @diary[earlier].house.soles
-    is_fresh = soles is some(dirt) and dirt == Soles { stain: dirt.stain }
-    if is_fresh and soles != @diary[earlier - 1].house.soles { return earlier }
-  }
-
-  none
+  @diary[..at + 1].find_last_where(event => event.dirtied_shoes())
 }

@@ -102,8 +102,8 @@ test "the cause is the event that lasted" {
     :dance,
   ])
   expect day.cause_of(:portrait) == 2
-  expect day.cause_of(:study_floor) == 5 and day.soiling_before(5) == 4
-  expect day.cause_of(:hall_floor) == 6 and day.soiling_before(6) == 4
+  expect day.cause_of(:study_floor) == 5 and day.soiling_before(5) == 5
+  expect day.cause_of(:hall_floor) == 6 and day.soiling_before(6) == 5
   expect day.cause_of(:vase) is none
 }
 

@@ -22,7 +22,8 @@ pub type Trace =
 // How many floors a pair of freshly dirtied shoes will mark.
 pub const fresh_floors = 2
 
-pub data Soles { stain: Stain, floors_left: Int = fresh_floors }
+// `since` tells one dirtying of the shoes from the next, even if they bring the same stain.
+pub data Soles { stain: Stain, since: Time, floors_left: Int = fresh_floors }
 
 pub data House {
   now: Time = hours.morning,
@@ -52,6 +53,8 @@ pub fn House.trace(self, spot: Spot) -> Trace {
 }
 
 pub fn House.mark(edit self, spot: Spot, take trace: Trace) { @marks[Int(spot)] = trace }
+
+pub fn House.dirty_shoes(edit self, stain: Stain) { @soles = Soles { stain, since: @now } }
 
 // Returns true if the spot isn't as it is first thing in the morning.
 pub fn House.is_disturbed(self, spot: Spot) -> Bool { @trace(spot) != House {}.trace(spot) }

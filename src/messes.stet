@@ -3,10 +3,10 @@ part of actions
 
 // Leaves footprints here if the shoes are dirty, and returns the end of a sentence that says so.
 fn tread(edit house: House) -> Text {
-  Soles { stain, floors_left } = house.soles else return "."
+  Soles { stain, since, floors_left } = house.soles else return "."
   house.mark(house.here.floor, :footprints(stain))
   if floors_left > 1 {
-    house.soles = Soles { stain, floors_left: floors_left - 1 }
+    house.soles = Soles { stain, since, floors_left: floors_left - 1 }
     return ", leaving {stain.adjective} footprints."
   }
 
@@ -17,7 +17,7 @@ fn tread(edit house: House) -> Text {
 fn dance(edit house: House) -> Text {
   if house.trace(house.here.floor) is :spill(stain) {
     house.mark(house.here.floor, :footprints(stain))
-    house.soles = Soles { stain }
+    house.dirty_shoes(stain)
     return "You tango through the spilt {stain.name} until nothing is left of it but footprints."
   }
 
@@ -25,7 +25,7 @@ fn dance(edit house: House) -> Text {
 }
 
 fn soil(edit house: House, stain: Stain, story: Str) -> Text {
-  house.soles = Soles { stain }
+  house.dirty_shoes(stain)
   "{story}. Your shoes are now {stain.adjective}."
 }
 

@@ -1,4 +1,7 @@
+import random
 import ./actions { Action }
+import ./helpers
+import ./rulebook { Model }
 
 fn report_on(foretold: [Action], examined: [Spot], played: [Action]) -> Text {
   var notes = Notebook.new(day.replay(foretold).house())
@@ -93,4 +96,72 @@ test "footprints are traced to shoes with the same stain" (tries: List<(manor.Ro
       and lived.soiling_before(at) is some(soiling)
       and lived.diary[soiling].house.soles?.stain == stain
   }
+}
+
+// Floods the kitchen, and then walks into it from the pond, with shoes that are wet already.
+const pond_then_puddle: List<Action> = [
+  :go(:bathroom),
+  :pick_up(:jug),
+  :go(:hall),
+  :go(:kitchen),
+  :daub(:jug, :kitchen_floor),
+  :wipe_feet,
+  :go(:garden),
+  :step_in(:pond),
+  :go(:kitchen),
+]
+
+test "footprints are blamed on the last thing to dirty the shoes, even with the same stain" {
+  expect explained(day.replay(pond_then_puddle + [:go(:hall), :go(:study)]), :study_floor) == """
+    There are wet footprints on the study floor.
+        At 9:40: You walk into the kitchen, and straight through the spilt water.
+        At 9:50: You walk into the study, leaving wet footprints, which use up the last of the water.
+    """
+}
+
+test "footprints that were danced out of a spill owe nothing to the shoes" {
+  expect explained(day.replay(pond_then_puddle + [:dance]), :kitchen_floor) == """
+    There are wet footprints on the kitchen floor.
+        At 9:45: You tango through the spilt water until nothing is left of it but footprints.
+    """
+}
+
+test "a trace that's made twice over is explained by the first time" {
+  text = explained(day.replay([:set_clock(75), :set_clock(75)]), :clock)
+  expect text.contains("At 9:00:") and text.count("At ") == 1
+}
+
+// Lives a busy day with some of it taken back, and compares the report on every spot with the
+// model's.
+fn expect_true_accounts(seed: u64) {
+  var rng = random.new(seed), lived = Day.new(), models: List<Model> = [Model {}]
+  for _ in 0..rng.below(200) {
+    if rng.below(20) == 0 and lived.undo() { _ = models.pop() }
+    action = helpers.whim(edit rng, lived.house())
+    lived.act(action) catch _ { continue }
+    var next = copy models[models.size - 1]
+    next.act(action)
+    models.push(next)
+  }
+
+  var model = copy models[models.size - 1], notes = Notebook.new(House {})
+  model.finish()
+  lived.finish()
+  for spot in Spot.all { _ = notes.examine(spot) }
+  text = closing(notes, lived)
+  for spot, events in model.accounts {
+    told = events.map(at => "    At {hours.text(lived.diary[at].time)}: {lived.diary[at].story}\n")
+    expect text.contains("{prose.trace(spot, model.seen(spot))}\n{told.join("")}")
+  }
+
+  expect text.count("\n    At ") == model.accounts.values().sum(events => events.size)
+}
+
+test "the report on a thousand busy days tells the events that the rulebook blames, and no others" {
+  set_time_limit(120s)
+  for seed in 0..1000 { expect_true_accounts(u64(seed)) }
+}
+
+test "the report on any busy day tells the events that the rulebook blames" (seed: u64) {
+  expect_true_accounts(seed)
 }

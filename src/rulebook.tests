@@ -72,16 +72,17 @@ pub data Model {
   marks: Map<Spot, Trace> = Map(),
   shoes: List<Stain> = [],  // There's one for each floor that they've yet to mark.
   is_safe_open: Bool = false,
+  events: Int = 0,  // Events are numbered from 1.
+  dirtied_by: Int = 0,
+  accounts: Map<Spot, List<Int>> = Map(),  // The events that the report has to tell, for each spot.
 }
 
 pub fn Model.place(self, item: Item) -> Place { @moved.get(item) else home_of(item) }
 
 pub fn Model.seen(self, spot: Spot) -> Trace {
-  for item in Item.all {
-    if @place(item) == :inside(spot) { return :holding(item) }
-  }
-
-  @marks.get(spot) else :plain
+  if not nooks.has(spot) { return @marks.get(spot) else :plain }
+  item = Item.all.first_where(item => @place(item) == :inside(spot)) else return :plain
+  :holding(item)
 }
 
 fn Model.floor(self) -> Spot {
@@ -140,10 +141,27 @@ pub fn Model.allows(self, action: Action) -> Bool {
 
 // Takes an action that's allowed, and lets the time pass.
 pub fn Model.act(edit self, action: Action) {
+  before = copy self
+  @events += 1
   @apply(action)
+  @account_for_changes(before)
   end = if action is :wait_until(time) { time } else { min(@now + 5, 18 * 60) }
-  if @now < 12 * 60 and end >= 12 * 60 { @noon() }
+  if @now < 12 * 60 and end >= 12 * 60 {
+    quiet = copy self
+    @noon()
+    if self != quiet { @events += 1 }
+    @account_for_changes(quiet)
+  }
+
   @now = end
+}
+
+fn Model.account_for_changes(edit self, before: Model) {
+  for spot in Spot.all {
+    if @seen(spot) == before.seen(spot) { continue }
+    is_trodden = @seen(spot) is :footprints(_) and @dirtied_by != @events
+    @accounts[spot] = if is_trodden { [@dirtied_by, @events] } else { [@events] }
+  }
 }
 
 pub fn Model.finish(edit self) {
@@ -210,7 +228,10 @@ fn Model.apply(edit self, action: Action) {
 
 fn stain(item: Item) -> Stain { stain_of(item) else panic("that action wasn't allowed") }
 
-fn Model.dirty_shoes(edit self, stain: Stain) { @shoes = [stain, stain] }
+fn Model.dirty_shoes(edit self, stain: Stain) {
+  @shoes = [stain, stain]
+  @dirtied_by = @events
+}
 
 fn Model.tread(edit self) {
   if @shoes.pop() is some(stain) { @marks[@floor()] = :footprints(stain) }
