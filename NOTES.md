@@ -12,12 +12,14 @@
 4. Every clue that I examined has to come true, just as I saw it. If one doesn't, the report lists it as a paradox.
 5. The report explains each clue by what really happened on my day, and never by something that I took back or that was later covered up.
 6. A command that's refused or misunderstood costs me nothing: no time passes and nothing changes.
+7. A line makes clues only of the details that it names, in the room that I'm in.
 
 ## Other rules
 - The details are each room's floor and fittings. Where a loose item lies is never a clue, but what's in, on or under a fitting is.
 - A clue is just what its sentence says, such as the stain of the footprints, the minute on the clock, or the words on the mirror. Capitals and punctuation in a message don't count.
 - On the first day, a shimmer marks each unexamined detail that the case changes. Neither the shimmer nor the opening telegram binds anything.
 - The first day has no time limit, and the detective can go straight to any room, but can't touch anything or unsee a clue. Examining on the second day binds nothing.
+- A line that would make a clue is refused if it names another room, or gives a direction along with a floor or "all", as in "examine the floor upstairs". "The path" is always the garden's.
 - The second day runs from 9:00 to 6:00. An action happens at the time shown and takes five minutes. Looking, notes and hints take none, and walking is one room at a time.
 - An item can be used if it's carried or lying in the room. There's no limit on what's carried, a hiding place holds one item, and ink, jam and the like never run out.
 - Dirty shoes mark the next two floors. New footprints replace old ones. A spill dirties the shoes of whoever makes it or walks in, and stays until it's mopped, rinsed, covered by another or danced into footprints.

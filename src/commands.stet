@@ -27,7 +27,7 @@ pub type Command =
 data Mentions {
   items: List<Item> = [],
   spot: Spot? = none,
-  room: Room? = none,
+  rooms: List<Room> = [],
   way: Direction? = none,
   has_shoes: Bool = false,
   has_everything: Bool = false,
@@ -77,7 +77,7 @@ fn mentions(said: [Text], here: Room) -> Mentions {
 
         found.spot = spot
       }
-      :room(room) => found.room = room
+      :room(room) => found.rooms.push(room)
       :way(way) => found.way = way
       :floor => has_floor = true
       :shoes => found.has_shoes = true
@@ -86,7 +86,8 @@ fn mentions(said: [Text], here: Room) -> Mentions {
   }
 
   // In "the hall floor", the room is only a part of the spot's name.
-  if has_floor and found.spot is none { found.spot = (found.room.take() else here).floor }
+  if has_floor and found.spot is none { found.spot = (found.rooms.last() else here).floor }
+  found.rooms.retain(room => found.spot != room.floor)
   found
 }
 
@@ -104,9 +105,10 @@ fn Mentions.item(self) -> Item? {
 fn interpret(verb: Verb, word: Str, found: Mentions, house: House) -> Command {
   match verb {
     :go => go(found, house.here)
-    :look => if found == (Mentions {}) { :look } else { examine(found, house.here) }
-    :examine => examine(found, house.here)
-    :open if found.spot is some(spot) and spot != :safe and spot.kind == :nook => :examine(spot)
+    :look => if found == (Mentions {}) { :look } else { examine(found, house) }
+    :examine => examine(found, house)
+    :open if found.spot is some(spot) and spot != :safe and spot.kind == :nook =>
+      examine(found, house)
     :stroke => fail refusal("There, there. It doesn't advance the case.")
     :inventory => :inventory
     :notes => :notes
@@ -127,24 +129,49 @@ fn go(found: Mentions, here: Room) -> Command {
     fail refusal("The {spot.noun} is right here. You can EXAMINE it, or even STEP IN it.")
   }
 
-  if found.room is some(room) { return :act(:go(room)) }
+  if found.rooms.last() is some(room) { return :act(:go(room)) }
   way = found.way else fail refusal("Go where? Name a room or a direction.")
   :act(:go(here.beyond(way) else fail refusal("There's no way {way.name} from here.")))
 }
 
-fn examine(found: Mentions, here: Room) -> Command {
-  if found.spot is some(spot) { return :examine(spot) }
+// A clue can't be unseen, so a line that may be about another room is refused.
+fn examine(found: Mentions, house: House) -> Command {
+  if found.spot is some(spot) {
+    found.need_rooms(house)
+    if spot.kind == :floor { found.need_no_way() }
+    return :examine(spot)
+  }
+
   if found.item() is some(item) { return :examine_item(item) }
-  if found.has_everything { return :examine_all }
   if found.has_shoes { return :inventory }
-  if found.room == here { return :look }
+  if found.has_everything {
+    found.need_rooms(house)
+    found.need_no_way()
+    return :examine_all
+  }
+
+  if found.rooms.last() == house.here { return :look }
   fail refusal("Examine what? LOOK lists what's here.")
+}
+
+fn Mentions.need_rooms(self, house: House) {
+  for room in @rooms { actions.need_room(house, room) }
+}
+
+// "The floor upstairs" isn't this one, though "up the chimney" can only mean the fireplace.
+fn Mentions.need_no_way(self) {
+  if @way is not none {
+    fail refusal("For this room, just EXAMINE FLOOR or EXAMINE ALL. For another, GO there first.")
+  }
 }
 
 fn action(verb: Verb, word: Str, found: Mentions, house: House) -> Action {
   if found.has_everything { fail refusal("One thing at a time, please.") }
   if found.has_shoes and verb != :clean { fail refusal("Your shoes pick up what you STEP IN.") }
-  if found.room is some(room) { actions.need_room(house, room) }
+  found.need_rooms(house)
+
+  // These two name no spot, so nothing later would notice that it's in another room.
+  if verb is :dance | :sing and found.spot is some(spot) { actions.need_room(house, spot.room) }
   match (verb, found.item(), found.spot) {
     (:step, _, some(spot)) => :step_in(spot)
     (:step, some(item), none)

@@ -20,6 +20,9 @@ test "ordinary phrasings are understood" {
     ("put down the top hat", :drop(:hat)),
     ("smash vase with poker", :hit(:vase, :poker)),
     ("jump in the pond", :step_in(:pond)),
+    ("go from the kitchen to the hall", :go(:hall)),
+    ("spill flour on the path", :daub(:flour, :garden_path)),
+    ("dance on the floor", :dance),
     ("spill flour", :daub(:flour, :kitchen_floor)),
     ("mop up the footprints", :clean(:kitchen_floor)),
     ("wipe feet on mat", :wipe_feet),
@@ -59,6 +62,13 @@ test "a line that's only half understood is refused" {
     "clean the poker",
     "spill flour in the hall",
     "pour jam on my shoes",
+    "examine all in the garden",
+    "examine everything upstairs",
+    "examine the floor to the north",
+    "examine the cake in the hall",
+    "open the teapot in the study",
+    "dance on the hall floor",
+    "sing to the mirror",
   )
 
   expect in_room(:kitchen, line) fails Refusal { .. }

@@ -44,6 +44,103 @@ test "a clue is examined from its own room" {
   expect game.respond("x vase").starts_with("The vase is smashed.") and game.notes.clues == [:vase]
 }
 
+// Returns the clues that one line makes, when it's typed in a room on the first day.
+fn Game.clues_from(self, room: Room, line: Str) -> List<Spot> {
+  var game = Game { ..self, phase: :today(room) }
+  _ = game.respond(line) catch _ { "" }
+  game.notes.clues
+}
+
+table names_of(spot: Spot) -> Str {
+  :hall_floor     => "floor|hall floor|tiles|footprints in the hall"
+  :clock          => "clock|grandfather clock|pendulum|hands of the clock|up at the clock"
+  :doormat        => "doormat|under the mat"
+  :study_floor    => "floor|study floor|ink on the floor"
+  :safe           => "safe|ruby in the safe|everything in the safe"
+  :portrait       => "portrait|painting|picture|aunt agatha|moustache|mustache|mess on the portrait"
+  :window         => "window|window in the study"
+  :parlour_floor  => "floor|parlour floor|parlor floor"
+  :vase           => "vase|ming vase"
+  :piano          => "piano"
+  :fireplace      => "fireplace|up the chimney|hearth|flue"
+  :kitchen_floor  => "floor|kitchen floor|mess"
+  :cake           => "cake"
+  :teapot         => "teapot"
+  :bathroom_floor => "floor|bathroom floor|puddle"
+  :mirror         => "mirror|message|writing"
+  :bath           => "bath|bathtub|tub|tap|taps"
+  :garden_path    => "path|garden path|ground|prints on the path"
+  :begonias       => "begonias|begonia|flowers|flowerbed"
+  :pond           => "pond"
+  :statue         => "statue|colonel"
+}
+
+test "each name for a detail makes just that clue, and only in its room" {
+  (game, spot) = (vase_case(), each(Spot.all))
+  for name in names_of(spot).split('|') {
+    for verb in ["x", "Examine the", "look at"] {
+      expect game.clues_from(spot.room, "{verb} {name}") == [spot]
+    }
+
+    for room in Room.all.filter(room => room != spot.room) {
+      is_any_floor = ["floor", "tiles", "ink on the floor", "mess", "puddle", "ground"].has(name)
+      expect game.clues_from(room, "x {name}") == if is_any_floor { [room.floor] } else { [] }
+    }
+  }
+}
+
+test "examining everything makes clues of this room's details, and no other's" {
+  (game, here, named) = (vase_case(), each(Room.all), each(Room.all))
+  expect game.clues_from(here, "x all") == here.spots()
+  expect game.clues_from(here, "examine everything in the {named.name}")
+    == if named == here { here.spots() } else { [] }
+}
+
+// One or two words of each kind, with what they name written out here and not looked up.
+const sample_words = [
+  "the", "all", "floor", "path", "clock", "mat", "pond", "hall", "garden", "south", "upstairs",
+  "key", "shoes", "xyzzy",
+]
+
+fn may_make_clue(said: [Str], here: Room, spot: Spot) -> Bool {
+  if spot.room != here { return false }
+  if (said.has("hall") and here != :hall) or (said.has("garden") and here != :garden) {
+    return false
+  }
+
+  points_away = said.has("south") or said.has("upstairs")
+  if (said.has("all") or (said.has("floor") and spot == here.floor)) and not points_away {
+    return true
+  }
+
+  match spot {
+    :clock => said.has("clock")
+    :doormat => said.has("mat")
+    :pond => said.has("pond")
+    :garden_path => said.has("path") and not points_away
+    else => false
+  }
+}
+
+test "no short line makes a clue of what it doesn't name" {
+  set_time_limit(120s)
+  (game, here) = (vase_case(), each(Room.hall, :garden, :study))
+  for verb in vocabulary.Verb.all {
+    is_examining = verb is :examine | :look | :open
+    for first in sample_words {
+      for second in sample_words {
+        for third in sample_words.first_items(if is_examining { sample_words.size } else { 1 }) {
+          said = [verb.phrases.cut('|').0, first, second, third]
+          for spot in game.clues_from(here, said.join(" ")) {
+            expect (said, spot, is_examining and may_make_clue(said, here, spot))
+              == (said, spot, true)
+          }
+        }
+      }
+    }
+  }
+}
+
 test "examining tomorrow shows the present, and binds nothing" {
   var game = vase_case()
   expect game.type_in(["sleep", "east", "x vase"]) == "The vase is whole."

@@ -97,7 +97,7 @@ table synonym(word: Str) -> Noun? {
   "d" or "downstairs"                   => :way(:down)
   "parlor"                              => :room(:parlour)
   "outside"                             => :room(:garden)
-  "floor" or "ground" or "path" or "tiles" or "footprints" or "prints" or "puddle" or "mess" => :floor
+  "floor" or "ground" or "tiles" or "footprints" or "prints" or "puddle" or "mess" => :floor
   "shoes" or "feet" or "boots"          => :shoes
   "all" or "everything"                 => :everything
   "pendulum" or "hands"                 => :spot(:clock)
@@ -106,6 +106,7 @@ table synonym(word: Str) -> Noun? {
   "chimney" or "hearth" or "flue"       => :spot(:fireplace)
   "message" or "writing"                => :spot(:mirror)
   "bathtub" or "tub" or "tap" or "taps" => :spot(:bath)
+  "path"                                => :spot(:garden_path)
   "flowers" or "flowerbed" or "begonia" => :spot(:begonias)
   "colonel"                             => :spot(:statue)
   "water"                               => :item(:jug)
