@@ -53,7 +53,7 @@ fn history(lived: Day, spot: Spot) -> Text {
 fn retold(event: Event) -> Text { "\n    At {hours.text(event.time)}: {event.story}" }
 
 // This isn't told how the day went, so the time taken and the means used can't count.
-fn verdict(notes: Notebook, paradox_count: Int) -> Text {
+fn verdict(notes: Notebook, paradox_count: Size) -> Text {
   traces = Spot.all.filter(spot => notes.foreseen.is_disturbed(spot))
   found = traces.count(spot => notes.clues.has(spot))
   tally = "You examined {notes.clues.size.with_noun("detail", "details")}, and found {found} of tomorrow's {traces.size} traces."
@@ -63,29 +63,40 @@ fn verdict(notes: Notebook, paradox_count: Int) -> Text {
     paradox_count.with_noun("paradox", "paradoxes")
   }
 
-  "{tally}\n{outcome}. {standing(paradox_count, found, traces.size)}"
+  "{tally}\n{outcome}. {rank(paradox_count, found, traces.size).standing}"
 }
 
-fn standing(paradox_count: Int, found: Int, total: Int) -> Str {
-  if paradox_count > 2 {
-    return "Time gives way. It will be Tuesday until further notice, and your name is on the form."
-  }
+// These go from the worst to the best.
+table Rank  | standing: Str {
+  disgraced | "Time gives way. It will be Tuesday until further notice, and your name is on the form."
+  fined     | "Time has a ladder in it. The Yard will darn it, and stop the cost from your wages."
+  idle      | "You saw nothing, so nothing could go wrong. The Yard wonders why it sent you."
+  constable | "Time holds, though you didn't lean on it much. You remain a Constable."
+  inspector | "Time holds. You name yourself as the culprit, and are promoted to Inspector."
+  chief     | "Every trace is found and caused. You arrest yourself, and are made Chief Inspector of Foregone Conclusions."
+}
 
-  if paradox_count > 0 {
-    return "Time has a ladder in it. The Yard will darn it, and stop the cost from your wages."
-  }
+fn rank(paradox_count: Size, found: Size, total: Size) -> Rank {
+  // The top rank is for a perfect game, and a paradox is worse than any game without one.
+  claim (result == :chief) == (paradox_count == 0 and found == total and found > 0)
+  claim (Int(result) < Int(Rank.idle)) == (paradox_count > 0)
 
-  if found == 0 {
-    return "You saw nothing, so nothing could go wrong. The Yard wonders why it sent you."
-  }
+  if paradox_count > 2 { return :disgraced }
+  if paradox_count > 0 { return :fined }
+  if found == 0 { return :idle }
+  if found == total { return :chief }
+  if found * 2 >= total { :inspector } else { :constable }
+}
 
-  if found == total {
-    return "Every trace is found and caused. You arrest yourself, and are made Chief Inspector of Foregone Conclusions."
-  }
+// Nobody loses rank by finding another trace, or by mending a paradox.
+pub proof fn doing_better_never_ranks_lower(
+  paradoxes: Size,
+  fewer: Size,
+  found: Size,
+  more: Size,
+  total: Size,
+) {
+  require fewer <= paradoxes and found <= more <= total
 
-  if found * 2 >= total {
-    return "Time holds. You name yourself as the culprit, and are promoted to Inspector."
-  }
-
-  "Time holds, though you didn't lean on it much. You remain a Constable."
+  claim Int(rank(paradoxes, found, total)) <= Int(rank(fewer, more, total))
 }

@@ -165,3 +165,83 @@ test "the report on a thousand busy days tells the events that the rulebook blam
 test "the report on any busy day tells the events that the rulebook blames" (seed: u64) {
   expect_true_accounts(seed)
 }
+
+test rank {
+  0, 0, 6 => :idle
+  0, 1, 6 => :constable
+  0, 2, 6 => :constable
+  0, 3, 6 => :inspector
+  0, 5, 6 => :inspector
+  0, 6, 6 => :chief
+  0, 3, 7 => :constable
+  0, 4, 7 => :inspector
+  1, 0, 6 => :fined
+  1, 6, 6 => :fined
+  2, 6, 6 => :fined
+  3, 0, 6 => :disgraced
+  3, 6, 6 => :disgraced
+}
+
+// With the cat's lunch, this leaves four traces.
+const rampage: List<Action> = [:stop_clock, :go(:study), :sing, :go(:hall), :go(:parlour), :sing]
+
+test "the report ends with the tally and the rank, which counts traces and not details" {
+  (examined, played, ending): (List<Spot>, List<Action>, Str) = each(
+    (
+      [],
+      [],
+      "0 details, and found 0 of tomorrow's 4 traces.\nNo paradoxes. You saw nothing, so nothing could go wrong. The Yard wonders why it sent you.",
+    ),
+    (
+      [:pond, :bath, :mirror, :safe],
+      rampage,
+      "4 details, and found 0 of tomorrow's 4 traces.\nNo paradoxes. You saw nothing, so nothing could go wrong. The Yard wonders why it sent you.",
+    ),
+    (
+      [:cake],
+      [],
+      "1 detail, and found 1 of tomorrow's 4 traces.\nNo paradoxes. Time holds, though you didn't lean on it much. You remain a Constable.",
+    ),
+    (
+      [:cake, :clock],
+      rampage,
+      "2 details, and found 2 of tomorrow's 4 traces.\nNo paradoxes. Time holds. You name yourself as the culprit, and are promoted to Inspector.",
+    ),
+    (
+      [:cake, :clock, :vase, :window],
+      rampage,
+      "4 details, and found 4 of tomorrow's 4 traces.\nNo paradoxes. Every trace is found and caused. You arrest yourself, and are made Chief Inspector of Foregone Conclusions.",
+    ),
+    (
+      [:cake, :vase],
+      [],
+      "2 details, and found 2 of tomorrow's 4 traces.\n1 paradox. Time has a ladder in it. The Yard will darn it, and stop the cost from your wages.",
+    ),
+    (
+      [:clock, :vase, :window],
+      [],
+      "3 details, and found 3 of tomorrow's 4 traces.\n3 paradoxes. Time gives way. It will be Tuesday until further notice, and your name is on the form.",
+    ),
+  )
+
+  expect report_on(rampage, examined, played).ends_with("You examined {ending}")
+}
+
+test "a slow, messy day that leaves the same clues ends with the same verdict" {
+  messy: List<Action> = [
+    :go(:parlour),
+    :daub(:coal, :parlour_floor),
+    :throw(:poker, :vase),
+    :go(:garden),
+    :hit(:begonias, :gnome),
+    :go(:kitchen),
+    :eat_cake,
+    :go(:hall),
+    :wait_until(17 * 60),
+    :set_clock(9 * 60),
+  ]
+  examined = [Spot.cake, :clock, :vase]
+  (_, tidy_verdict) = report_on(rampage, examined, rampage).cut_text("You examined")
+  (_, messy_verdict) = report_on(rampage, examined, messy).cut_text("You examined")
+  expect tidy_verdict is some(words) and words.contains("promoted") and messy_verdict == words
+}
