@@ -2,6 +2,7 @@
 // what's in the room.
 import random { Rng }
 import ./actions { Action }
+import ./day { Day }
 import ./house { House, Message }
 import ./manor { Item, Room, Spot }
 
@@ -43,5 +44,12 @@ pub fn whim(edit rng: Rng, house: House) -> Action {
     24 => :wind_clock
     25 => :wait_until((house.now + rng.between(-2, 12)).clamp(9 * 60, 18 * 60))
     else => :go(lean(edit rng, Room.all.filter(room => house.here.adjoins(room)), Room.all))
+  }
+}
+
+// Goes on with a day for so many tries, some of which will be refused.
+pub fn potter(edit rng: Rng, edit lived: Day, tries: Int) {
+  for _ in 0..tries {
+    lived.act(whim(edit rng, lived.house())) catch _ { continue }
   }
 }

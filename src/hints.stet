@@ -1,7 +1,9 @@
 // Advice on bringing a clue about. It draws on the notebook alone, and never on the case's own day.
-import ./hours
-import ./house { House, Trace }
-import ./manor { Item, Spot, Stain }
+import ./actions
+import ./day
+import ./hours { Dial }
+import ./house { House, fresh_floors }
+import ./manor { Item, Room, Spot, Stain }
 import ./notebook { Notebook }
 import ./prose
 
@@ -11,52 +13,152 @@ pub fn for_tomorrow(notes: Notebook, house: House) -> Text {
   // Floors come last, since running other errands tends to tread on them.
   unmet = notes.paradoxes(house).sorted_by(spot => spot.kind == :floor)
   spot = unmet.first() else return all_clear(house)
-  wanted = notes.foreseen.trace(spot)
-  "Still to come true: {prose.trace(spot, wanted)}\n{advice(house, spot, wanted)}"
+  advice = ways(notes, house, spot).map(way => wording(house, way)).join(" Or ")
+  "Still to come true: {prose.trace(spot, notes.foreseen.trace(spot))}\n{advice}"
 }
 
 pub fn all_clear(house: House) -> Text {
-  if house.now < hours.noon and house.place_of(:cat) is :loose(room) {
+  if prowling_ground(house) is some(room) {
     return "Every clue holds for now, but the cat is loose in the {room.name}, and noon is still to come."
   }
 
   "Every clue holds. FINISH when you're ready."
 }
 
-fn advice(house: House, spot: Spot, wanted: Trace) -> Text {
-  match (wanted, house.trace(spot)) {
-    (:ruined, _) => "Kick it, throw something at it, or leave it to the cat."
-    (_, :ruined | :nibbled) => "There's no mending that, unless you UNDO your way back."
-    (_, :holding(item)) => "First TAKE the {item.name}, which is there now."
-    (:holding(item), _) =>
-      "PUT it there, or THROW it. {prose.whereabouts(item, house.place_of(item))}"
-    (:footprints(stain), :spill(spilt)) => if stain == spilt {
-      "DANCE in what's spilt there."
+// Returns the room where the cat will do his mischief, if that's still to come.
+fn prowling_ground(house: House) -> Room? {
+  if house.now < hours.noon and house.place_of(:cat) is :loose(room) { room } else { none }
+}
+
+// A way to make a clue come true, or else the first step towards it.
+type Way =
+  | undo
+  | open_safe
+  | take_out(Item)
+  | mop_first
+  | kick
+  | throw_something
+  | leave_to_cat
+  | eat
+  | put(Item)
+  | throw_in(Item)
+  | dance
+  | spill_and_dance(Stain)
+  | walk_from(Spot)
+  | spill(Stain)
+  | draw(Stain)
+  | write(Stain)
+  | mop
+  | stop_on_arrival
+  | wait_and_stop
+  | set_clock
+  | wind_clock
+
+// Returns only the ways that will work from how things stand.
+fn ways(notes: Notebook, house: House, spot: Spot) -> List<Way> {
+  wanted = notes.foreseen.trace(spot)
+  var found: List<Way> = match (wanted, house.trace(spot)) {
+    (:ruined, _) => [:kick, :throw_something]
+    (_, :ruined | :nibbled) => [:undo]
+    (_, :holding(item)) => if is_locked_away(house, item) {
+      [:open_safe]
     } else {
-      "First MOP up what's spilt there."
+      [:take_out(item)]
     }
-    (:footprints(stain), _) => "Dirty your shoes, and walk in or DANCE. They'll mark two floors. {soiling(stain)} {source(house, stain)}"
-    (:spill(stain), _) =>
-      "SPILL it there, and then WIPE your FEET if you don't want a trail. {source(house, stain)}"
-    (:moustache(stain), _) => "DRAW on it, or THROW and hope. {source(house, stain)}"
-    (:writing(_, stain), _) => "WRITE those very words on it. {source(house, stain)}"
-    (:stopped(_), _) => "WAIT UNTIL then and STOP it, or cheat, and SET it with the key."
-    (:nibbled, _) => "EAT some, or let the cat."
-    (:plain, :stopped(_)) => "WIND it, with the key."
-    (:plain, _) => "MOP it. {prose.whereabouts(:mop, house.place_of(:mop))}"
+    (:holding(item), _) if is_locked_away(house, item) => [:open_safe]
+    // The cat won't be thrown, and he may get between a kipper and its target.
+    (:holding(item), _) if item is :cat | :kipper or spot == :safe => [:put(item)]
+    (:holding(item), _) => [:put(item), :throw_in(item)]
+    (:footprints(stain), :spill(spilt)) => if stain == spilt { [:dance] } else { [:mop_first] }
+    (:footprints(stain), _) => ways_to_tread(notes, house, spot.room, stain)
+    (:spill(stain), _) => [:spill(stain)]
+    (:moustache(stain), _) => [:draw(stain)]
+    (:writing(_, stain), _) => [:write(stain)]
+    (:stopped(dial), _) => ways_to_stop(house, dial)
+    (:nibbled, _) => [:eat]
+    (:plain, :stopped(_)) => [:wind_clock]
+    (:plain, _) => [:mop]
+  }
+
+  if left_to_cat(house).trace(spot) == wanted { found.push(:leave_to_cat) }
+  found
+}
+
+fn is_locked_away(house: House, item: Item) -> Bool {
+  house.place_of(item) == :inside(:safe) and not house.is_safe_unlocked
+}
+
+// Returns the house as it will be once the cat has had his turn, if nothing else is done.
+fn left_to_cat(take house: House) -> House {
+  if house.now < hours.noon {
+    house.now = hours.noon
+    _ = actions.let_cat_prowl(edit house)
+  }
+
+  house
+}
+
+table sources(stain: Stain) -> List<Spot> {
+  :water                 => [:pond, :bath]
+  :mud                   => [:begonias]
+  :soot                  => [:fireplace]
+  :flour or :ink or :jam => []
+}
+
+fn ways_to_tread(notes: Notebook, house: House, goal: Room, stain: Stain) -> List<Way> {
+  var found: List<Way> = [:spill_and_dance(stain)]
+  for source in sources(stain) {
+    route = source.room.route_to(goal)
+    lasts =
+      route.size <= fresh_floors and not route.any(room => house.trace(room.floor) is :spill(_))
+    spoils_clue =
+      source == :begonias and notes.clues.has(source) and notes.foreseen.trace(source) != :ruined
+    if lasts and not spoils_clue { found.push(:walk_from(source)) }
+  }
+
+  found
+}
+
+fn ways_to_stop(house: House, dial: Dial) -> List<Way> {
+  time = hours.time_shown(dial) else return [:set_clock]
+  arrival = house.now + house.here.route_to(:hall).size * day.minutes_per_action
+  then = if time < hours.noon { house } else { left_to_cat(house) }
+  if arrival > time or time == hours.evening or then.trace(:clock) != :plain { return [:set_clock] }
+  [if arrival == time { :stop_on_arrival } else { :wait_and_stop }, :set_clock]
+}
+
+fn wording(house: House, way: Way) -> Text {
+  match way {
+    :undo => "There's no mending that, unless you UNDO your way back."
+    :open_safe => "First OPEN the safe, with the key or the poker."
+    :take_out(item) => "First TAKE the {item.name}, which is there now."
+    :mop_first => "First MOP up what's spilt there. {whereabouts(house, :mop)}"
+    :kick => "KICK it."
+    :throw_something => "THROW something hard at it."
+    :leave_to_cat => "leave it to the cat, who's loose there."
+    :eat => "EAT some."
+    :put(item) => "PUT it there. {whereabouts(house, item)}"
+    :throw_in(_) => "THROW it there."
+    :dance => "DANCE in what's spilt there."
+    :spill_and_dance(stain) => "SPILL some there, and DANCE in it. {supply(house, stain)}"
+    :walk_from(source) => "STEP IN the {source.noun}, and then walk straight in or DANCE there."
+    :spill(stain) =>
+      "SPILL it there, and then WIPE your FEET if you don't want a trail. {supply(house, stain)}"
+    :draw(stain) => "DRAW on it, or THROW and hope. {supply(house, stain)}"
+    :write(stain) => "WRITE those very words on it. {supply(house, stain)}"
+    :mop => "MOP it. {whereabouts(house, :mop)}"
+    :stop_on_arrival => "STOP it as soon as you can get to it."
+    :wait_and_stop => "WAIT UNTIL then in the hall, and STOP it."
+    :set_clock => "SET it with the key, which is cheating."
+    :wind_clock => "WIND it, with the key."
   }
 }
 
-table soiling(stain: Stain) -> Str {
-  :water                 => "STEP IN the pond or the bath, or SPILL the jug."
-  :mud                   => "STEP IN the begonias, or SPILL the flowerpot."
-  :soot                  => "STEP IN the fireplace, or SPILL the coal."
-  :flour or :ink or :jam => "SPILL some, and you're sure to step in it."
-}
+fn whereabouts(house: House, item: Item) -> Text { prose.whereabouts(item, house.place_of(item)) }
 
-fn source(house: House, stain: Stain) -> Text {
+fn supply(house: House, stain: Stain) -> Text {
   item = Item.all.first_where(item => item.stain == stain) else panic("each stain has its item")
-  prose.whereabouts(item, house.place_of(item))
+  whereabouts(house, item)
 }
 
-test "every stain comes from some item" { expect source(House {}, each(Stain.all)).size > 0 }
+test "every stain comes from some item" { expect supply(House {}, each(Stain.all)).size > 0 }

@@ -12,6 +12,12 @@ pub type Dial = Int where 0 <= it < half_day
 
 pub fn dial_at(minutes: Int) -> Dial { minutes.floor_mod(half_day) }
 
+// Returns the time of day at which a going clock shows this, or none if that's before nine or after
+// six.
+pub fn time_shown(dial: Dial) -> Time? {
+  Time.of(if dial < morning { dial + half_day } else { dial })
+}
+
 pub fn dial_text(dial: Dial) -> Text {
   hour = if dial < 60 { 12 } else { dial / 60 }
   "{hour}:{(dial % 60).zero_pad(2)}"
@@ -41,4 +47,5 @@ expect text(noon + 5) == "12:05"
 test "every time of the day reads back as it's written" {
   time = each(morning..evening + 1)
   expect parse(text(time)) == time
+  expect time_shown(dial_at(time)) == time
 }

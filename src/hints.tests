@@ -1,0 +1,201 @@
+import random
+import ./cases
+import ./commands
+import ./day { Day }
+import ./helpers
+import ./house { Trace }
+import ./vocabulary
+
+fn notes_on(foreseen: House, spots: [Spot]) -> Notebook {
+  var notes = Notebook.new(foreseen)
+  for spot in spots { _ = notes.examine(spot) }
+  notes
+}
+
+fn Day.type_in(edit self, line: Str) {
+  :act(action) = commands.parse(line, @house()) else panic("a hint only advises actions")
+  @act(action)
+}
+
+fn Day.walk_to(edit self, goal: Room) {
+  for room in @house().here.route_to(goal) { @type_in("go to the {room.name}") }
+}
+
+// Fetches the thing with this name, if any, and types a line in a room.
+fn Day.errand(edit self, room: Room, line: Str, thing: Str = "") {
+  if vocabulary.noun(thing) is some(:item(item)) and @house().place_of(item) != :carried {
+    if @house().place_of(item) is :loose(there) { @walk_to(there) }
+    if @house().place_of(item) is :inside(nook) { @walk_to(nook.room) }
+    @type_in("take the {thing}")
+  }
+
+  @walk_to(room)
+  @type_in(line)
+}
+
+// Does as the hint says, like a player with no ideas of their own. This fails if a line is refused.
+fn Day.follow(edit self, way: Way, spot: Spot, wanted: Trace) {
+  (room, noun) = (spot.room, spot.noun)
+  hands = if wanted is :stopped(dial) { hours.dial_text(dial) } else { "" }
+  words = if wanted is :writing(message, _) { message } else { "" }
+  match way {
+    :undo => while @house().trace(spot) is :ruined | :nibbled { expect @undo() }
+    :open_safe => {
+      tool = if Int(spot) % 2 == 0 { "key" } else { "poker" }
+      @errand(:study, "open the safe with the {tool}", tool)
+    }
+    :take_out(item) => @errand(room, "take the {item.name}")
+    :mop_first | :mop => @errand(room, "mop the {noun}", "mop")
+    :kick => @errand(room, "kick the {noun}")
+    :throw_something => @errand(room, "throw the gnome at the {noun}", "gnome")
+    :leave_to_cat => @type_in("wait until noon")
+    :eat => @errand(room, "eat the {noun}")
+    :put(item) => @errand(room, "put the {item.name} in the {noun}", item.name)
+    :throw_in(item) => @errand(room, "throw the {item.name} at the {noun}", item.name)
+    :dance => @errand(room, "dance")
+    :spill_and_dance(stain) => {
+      @errand(room, "spill some {stain.name}", stain.name)
+      @type_in("dance")
+    }
+    :walk_from(source) => {
+      @errand(source.room, "step in the {source.noun}")
+      if source.room == room { @type_in("dance") } else { @walk_to(room) }
+    }
+    :spill(stain) => {
+      @errand(room, "spill {stain.name}", stain.name)
+      @type_in("wipe my feet")
+    }
+    :draw(stain) => {
+      verb = if @house().now % 2 == 0 { "draw with" } else { "throw" }
+      @errand(room, "{verb} {stain.name} on the {noun}", stain.name)
+    }
+    :write(stain) => @errand(room, "write {words} on the mirror in {stain.name}", stain.name)
+    :stop_on_arrival => @errand(room, "stop the clock")
+    :wait_and_stop => {
+      @errand(:hall, "wait until {hands}")
+      @type_in("stop the clock")
+    }
+    :set_clock => @errand(room, "set the clock to {hands}", "key")
+    :wind_clock => @errand(room, "wind the clock", "key")
+  }
+}
+
+fn has_worked(way: Way, house: House, spot: Spot, wanted: Trace) -> Bool {
+  match way {
+    :undo => house.trace(spot) is not :ruined | :nibbled
+    :open_safe => house.is_safe_unlocked
+    :take_out(_) | :mop_first => house.trace(spot) == :plain
+    else => house.trace(spot) == wanted
+  }
+}
+
+fn is_past_mending(notes: Notebook, house: House, spot: Spot) -> Bool {
+  house.trace(spot) is :ruined | :nibbled
+    and notes.foreseen.trace(spot) != :ruined
+    and notes.foreseen.trace(spot) != house.trace(spot)
+}
+
+// Makes up clues and half a day, and follows every way that's offered to every unmet clue.
+fn follow_every_hint(seed: u64) -> List<Way> {
+  var rng = random.new(seed), foretold = Day.new(), lived = Day.new(), followed = List<Way>()
+  helpers.potter(edit rng, edit foretold, rng.below(150))
+  foreseen = if rng.below(2) == 0 {
+    cases.generate(1 + rng.below(cases.count)).evening()
+  } else {
+    foretold.house()
+  }
+
+  notes = notes_on(foreseen, rng.sample(Spot.all, rng.between(1, Spot.all.size)))
+  helpers.potter(edit rng, edit lived, rng.below(helpers.pick(edit rng, [10, 50, 150])))
+  for spot in notes.paradoxes(lived.house()) {
+    for way in ways(notes, lived.house(), spot) {
+      expect_it_works(notes, lived, spot, way)
+      followed.push(way)
+    }
+  }
+
+  followed
+}
+
+fn expect_it_works(notes: Notebook, lived: Day, spot: Spot, way: Way) {
+  wanted = notes.foreseen.trace(spot)
+  var tried = copy lived, was_refused = false
+  tried.follow(way, spot, wanted) catch _ { was_refused = true }
+  did_cat_meddle = tried.cats_turns() > lived.cats_turns() and way != :leave_to_cat
+  if tried.is_over() or did_cat_meddle { return }
+  expect (spot, way, not was_refused and has_worked(way, tried.house(), spot, wanted))
+    == (spot, way, true)
+  for clue in notes.clues.filter(clue => is_past_mending(notes, tried.house(), clue)) {
+    expect is_past_mending(notes, lived.house(), clue)
+  }
+}
+
+fn Day.cats_turns(self) -> Int { @diary.count(event => event.action is none) }
+
+test "on three thousand days, every hint can be followed, and ruins no other clue" {
+  set_time_limit(120s)
+  var kinds = Set<Text>()
+  for seed in 0..3000 {
+    for way in follow_every_hint(u64(seed)) { kinds.add("{way}".cut('(').0) }
+  }
+
+  expect kinds.size == 21  // Each kind of way came up.
+}
+
+test "on any day, every hint can be followed" (seed: u64) { _ = follow_every_hint(seed) }
+
+// Returns the advice about one clue, after some lines have been typed.
+fn advice(spot: Spot, wanted: Trace, lines: Str) -> Text {
+  var foreseen = House {}, lived = Day.new()
+  foreseen.move(:ruby, :carried)
+  if wanted is :holding(item) {
+    foreseen.move(item, :inside(spot))
+  } else {
+    foreseen.mark(spot, wanted)
+  }
+
+  for line in lines.split(',').filter(line => not line.is_empty()) {
+    lived.type_in(line) catch refusal { panic("{refusal.reason}") }
+  }
+
+  hint = for_tomorrow(notes_on(foreseen, [spot]), lived.house())
+  hint.trim_prefix("Still to come true: {prose.trace(spot, wanted)}\n")
+}
+
+test advice {
+  :vase, :ruined, ""                              => "KICK it. Or THROW something hard at it."
+  :vase, :ruined, "s, take cat, n, e, drop cat"   => "KICK it. Or THROW something hard at it. Or leave it to the cat, who's loose there."
+  :vase, :ruined, "s, take cat, n, e, wait until noon, drop cat" => "KICK it. Or THROW something hard at it."
+  :cake, :ruined, ""                              => "KICK it. Or THROW something hard at it."
+  :cake, :nibbled, ""                             => "EAT some. Or leave it to the cat, who's loose there."
+  :cake, :nibbled, "s, take cat"                  => "EAT some."
+  :cake, :nibbled, "s, kick cake"                 => "There's no mending that, unless you UNDO your way back."
+  :safe, :plain, ""                               => "First OPEN the safe, with the key or the poker."
+  :safe, :plain, "take key, w, open safe"         => "First TAKE the ruby, which is there now."
+  :safe, :holding(:ink), "take key, w, open safe, take ruby" => "PUT it there. The ink is in the study."
+  :pond, :holding(:ruby), ""                      => "First OPEN the safe, with the key or the poker."
+  :pond, :holding(:hat), ""                       => "PUT it there. The hat is in the hall. Or THROW it there."
+  :pond, :holding(:cat), ""                       => "PUT it there. The cat is in the kitchen."
+  :hall_floor, :footprints(:water), ""            => "SPILL some there, and DANCE in it. The jug is in the bathroom. Or STEP IN the pond, and then walk straight in or DANCE there. Or STEP IN the bath, and then walk straight in or DANCE there."
+  :study_floor, :footprints(:mud), ""             => "SPILL some there, and DANCE in it. The flowerpot is in the garden."
+  :study_floor, :footprints(:ink), "w, spill ink" => "DANCE in what's spilt there."
+  :study_floor, :footprints(:jam), "w, spill ink" => "First MOP up what's spilt there. The mop is in the bathroom."
+  :study_floor, :spill(:soot), ""                 => "SPILL it there, and then WIPE your FEET if you don't want a trail. The coal is in the parlour."
+  :study_floor, :plain, "w, spill ink"            => "MOP it. The mop is in the bathroom."
+  :portrait, :moustache(:jam), "s, take jam"      => "DRAW on it, or THROW and hope. You have the jam."
+  :mirror, :writing("BOO", :ink), ""              => "WRITE those very words on it. The ink is in the study."
+  :clock, :stopped(10 * 60), "wait until 9:59"    => "WAIT UNTIL then in the hall, and STOP it. Or SET it with the key, which is cheating."
+  :clock, :stopped(10 * 60), "wait until 9:50, w" => "STOP it as soon as you can get to it. Or SET it with the key, which is cheating."
+  :clock, :stopped(10 * 60), "wait until 9:51, w" => "SET it with the key, which is cheating."
+  :clock, :stopped(10 * 60), "stop clock"         => "SET it with the key, which is cheating."
+  :clock, :stopped(6 * 60), ""                    => "SET it with the key, which is cheating."
+  :clock, :plain, "stop clock"                    => "WIND it, with the key."
+}
+
+test "a hint about a floor comes after any other" {
+  notes = notes_on(day.replay([:go(:study), :daub(:ink, :study_floor), :sing]).house(), [
+    :study_floor,
+    :window,
+  ])
+  expect for_tomorrow(notes, House {}).starts_with("Still to come true: The window is smashed.\n")
+}
