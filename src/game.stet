@@ -77,7 +77,7 @@ fn Game.obey(edit self, command: Command) -> Text {
     :map => screens.map
     :help => screens.help
     :hint => if @phase is :today(_) {
-      hints.for_today
+      hints.for_today(@notes)
     } else {
       hints.for_tomorrow(@notes, @house())
     }

@@ -177,6 +177,29 @@ test "hints are about examined clues, and then warn of the cat" {
   expect game.type_in(["wind clock", "south", "take cat", "hint"]).contains("FINISH")
 }
 
+test "just the unexamined traces shimmer, and the hint says when there are none left" (
+  number: cases.Number,
+) {
+  var game = Game.new(cases.generate(number))
+  for spot in Spot.all.filter(spot => game.notes.foreseen.trace(spot) != House {}.trace(spot)) {
+    expect game.respond("hint").starts_with("EXAMINE what shimmers")
+    expect game.respond(spot.room.name).cut_text("Tomorrow shimmers about").1 is some(names)
+      and names.contains(spot.noun)
+    expect not (game.type_in(["x {spot.noun}", "look"]).cut_text("shimmers").1 else "").contains(
+      spot.noun
+    )
+  }
+
+  for room in Room.all { expect not game.respond(room.name).contains("shimmers") }
+  expect game.respond("hint") == "Nothing shimmers any more. SLEEP when you're ready."
+}
+
+test "there's no advice to finish once the day is over" {
+  var game = vase_case()
+  text = game.type_in(["east", "x vase", "sleep", "east", "wait until 5:55", "sing"])
+  expect text.contains("No paradoxes") and not text.contains("FINISH")
+}
+
 test "the day ends by itself at six" {
   var game = vase_case()
   expect game.type_in(["east", "x vase", "sleep", "wait until 5:58", "dance"])

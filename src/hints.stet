@@ -7,14 +7,48 @@ import ./manor { Item, Room, Spot, Stain }
 import ./notebook { Notebook }
 import ./prose
 
-pub const for_today = "EXAMINE what shimmers, in each room. The more of tomorrow's traces you find, the better your report, and the busier your day."
+// No way takes more than this: three rooms to an item, taking it, three back, spilling and dancing.
+const most_actions = 9
+
+pub fn for_today(notes: Notebook) -> Text {
+  if not Spot.all.any(spot => notes.shimmers(spot)) {
+    return "Nothing shimmers any more. SLEEP when you're ready."
+  }
+
+  "EXAMINE what shimmers, in each room. The more of tomorrow's traces you find, the better your report, and the busier your day."
+}
 
 pub fn for_tomorrow(notes: Notebook, house: House) -> Text {
   // Floors come last, since running other errands tends to tread on them.
   unmet = notes.paradoxes(house).sorted_by(spot => spot.kind == :floor)
   spot = unmet.first() else return all_clear(house)
   advice = ways(notes, house, spot).map(way => wording(house, way)).join(" Or ")
-  "Still to come true: {prose.trace(spot, notes.foreseen.trace(spot))}\n{advice}"
+  "Still to come true: {prose.trace(spot, notes.foreseen.trace(spot))}\n{advice}{warnings(notes, house)}"
+}
+
+// Noon or six o'clock may come while the advice is being followed.
+fn warnings(notes: Notebook, house: House) -> Text {
+  var text = ""
+  if notes.clues.first_where(spot => is_at_risk(notes, house, spot)) is some(spot) {
+    text.add(
+      "\nMind the cat, who's loose in the {spot.room.name}, and will get at the {spot.noun} at noon."
+    )
+  }
+
+  if house.now > hours.evening - most_actions * day.minutes_per_action {
+    text.add("\nIt's getting late. If there isn't time before six, UNDO your way back.")
+  }
+
+  text
+}
+
+fn is_at_risk(notes: Notebook, house: House, spot: Spot) -> Bool {
+  wanted = notes.foreseen.trace(spot)
+
+  // A stopped clock is safe from him only until it's wound.
+  if spot == :clock and wanted == :plain { return prowling_ground(house) == :hall }
+  damage = left_to_cat(house).trace(spot)
+  damage != house.trace(spot) and damage != wanted and wanted != :ruined
 }
 
 pub fn all_clear(house: House) -> Text {

@@ -117,20 +117,56 @@ fn follow_every_hint(seed: u64) -> List<Way> {
   followed
 }
 
+// A way may only go wrong through the cat or the hour, and then the hint has to have warned of it.
 fn expect_it_works(notes: Notebook, lived: Day, spot: Spot, way: Way) {
-  wanted = notes.foreseen.trace(spot)
+  (wanted, warned) = (notes.foreseen.trace(spot), warnings(notes, lived.house()))
   var tried = copy lived, was_refused = false
   tried.follow(way, spot, wanted) catch _ { was_refused = true }
-  did_cat_meddle = tried.cats_turns() > lived.cats_turns() and way != :leave_to_cat
-  if tried.is_over() or did_cat_meddle { return }
-  expect (spot, way, not was_refused and has_worked(way, tried.house(), spot, wanted))
-    == (spot, way, true)
+  is_excused = (tried.is_over() and warned.contains("getting late"))
+    or (tried.is_cats_work(spot)
+      and (tried.house().trace(spot) == wanted or warned.contains("get at the {spot.noun}")))
+  did_work = not was_refused and has_worked(way, tried.house(), spot, wanted)
+  expect (spot, way, did_work or is_excused) == (spot, way, true)
   for clue in notes.clues.filter(clue => is_past_mending(notes, tried.house(), clue)) {
     expect is_past_mending(notes, lived.house(), clue)
+      or (tried.is_cats_work(clue) and warned.contains("get at the {clue.noun}"))
   }
 }
 
-fn Day.cats_turns(self) -> Int { @diary.count(event => event.action is none) }
+fn Day.is_cats_work(self, spot: Spot) -> Bool {
+  @cause_of(spot) is some(at) and @diary[at].action is none
+}
+
+test "the longest errand can be run without a warning until a quarter past five" {
+  notes = notes_on(
+    day.replay([
+      :go(:bathroom),
+      :pick_up(:jug),
+      :go(:hall),
+      :go(:parlour),
+      :go(:garden),
+      :daub(:jug, :garden_path),
+      :dance,
+    ]).house(),
+    [:garden_path],
+  )
+  var lived = Day.new()
+  lived.walk_to(:garden)
+  lived.act(:wait_until(each(17 * 60 + 15, 17 * 60 + 16, 17 * 60 + 20)))
+  expect warnings(notes, lived.house()).contains("getting late")
+    == (lived.house().now > 17 * 60 + 15)
+  expect_it_works(notes, lived, :garden_path, :spill_and_dance(:water))
+}
+
+test "when the hint says to finish, finishing leaves no paradox" (seed: u64) {
+  var rng = random.new(seed), lived = Day.new()
+  helpers.potter(edit rng, edit lived, rng.below(80))
+  notes = notes_on(lived.house(), Spot.all)
+  hint = for_tomorrow(notes, lived.house())
+  lived.finish()
+  expect hint.starts_with("Every clue holds")
+  if hint.contains("FINISH") { expect notes.paradoxes(lived.house()).is_empty() }
+}
 
 test "on three thousand days, every hint can be followed, and ruins no other clue" {
   set_time_limit(120s)

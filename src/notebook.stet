@@ -22,6 +22,11 @@ pub fn Notebook.examine(edit self, spot: Spot) -> Trace {
   @foreseen.trace(spot)
 }
 
+// Returns true if tomorrow changes the spot, and the detective hasn't yet seen how.
+pub fn Notebook.shimmers(self, spot: Spot) -> Bool {
+  @foreseen.is_disturbed(spot) and not @clues.has(spot)
+}
+
 // Returns the clues that the house doesn't bear out, in the order they were found.
 pub fn Notebook.paradoxes(self, house: House) -> List<Spot> {
   claim every spot: Spot {

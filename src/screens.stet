@@ -2,6 +2,7 @@
 import unicode
 import ./cases { Case }
 import ./hints
+import ./hours
 import ./house { House }
 import ./manor { Direction, Item, Room, Spot }
 import ./notebook { Notebook }
@@ -54,8 +55,7 @@ pub const map = """
 
 // The shimmer says only where to look. It binds nothing, so the detective may walk on by.
 pub fn room_today(here: Room, notes: Notebook) -> Text {
-  shimmering =
-    here.spots().filter(spot => notes.foreseen.is_disturbed(spot) and not notes.clues.has(spot))
+  shimmering = here.spots().filter(spot => notes.shimmers(spot))
   shimmer = if shimmering.is_empty() {
     ""
   } else {
@@ -129,7 +129,9 @@ pub fn progress(notes: Notebook, before: House, after: House) -> Text {
     }
   }
 
-  if are.is_empty() and not were.is_empty() { text.add("\n* {hints.all_clear(after)}") }
+  if are.is_empty() and not were.is_empty() and after.now < hours.evening {
+    text.add("\n* {hints.all_clear(after)}")
+  }
 
   text
 }
