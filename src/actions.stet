@@ -4,6 +4,7 @@ part messes, damage
 
 import ./hours { Dial, Time }
 import ./house { House, Message, Soles }
+import ./laws
 import ./manor { Item, Room, Spot, Stain }
 import ./prose
 
@@ -34,6 +35,13 @@ pub type Action =
 pub data Refusal { reason: Text }
 
 pub fn perform(edit house: House, action: Action) -> Text {
+  claim if succeeds and laws.is_sound(old house) {
+    laws.is_sound(house) and laws.mends_nothing(old house, house)
+  }
+
+  // Nothing is done from another room.
+  claim if succeeds and laws.is_sound(old house) { laws.changes_only(house.here, old house, house) }
+
   match action {
     :go(room) => go(edit house, room)
     :pick_up(item) => pick_up(edit house, item)

@@ -151,6 +151,20 @@ table prey(room: Room) -> (Spot, Str) {
 
 // At noon the cat does one piece of mischief, unless he's being carried or has been put away.
 pub fn let_cat_prowl(edit house: House) -> Text? {
+  claim if laws.is_sound(old house) {
+    laws.is_sound(house) and laws.mends_nothing(old house, house)
+  }
+
+  // He changes at most one mark, which is in the room where he's loose.
+  claim identical(house, House { ..old house, marks: house.marks })
+  claim every one: Spot {
+    if house.marks[Int(one)] != (old house).marks[Int(one)] {
+      house.place_of(:cat) == :loose(one.room) and result is not none and every other: Spot {
+        other == one or house.marks[Int(other)] == (old house).marks[Int(other)]
+      }
+    }
+  }
+
   :loose(room) = house.place_of(:cat) else return none
   (spot, deed) = prey(room)
   story = "The cat, whom you left at large in the {room.name}, wakes at noon and {deed}."

@@ -2,6 +2,7 @@
 import ./actions { Action, Refusal }
 import ./hours { Time }
 import ./house { House }
+import ./laws
 import ./manor { Spot }
 
 pub const minutes_per_action = 5
@@ -12,6 +13,10 @@ pub data Event { time: Time, story: Text, house: House, action: Action? = none }
 fn Event.dirtied_shoes(self) -> Bool { @house.soles is some(soles) and soles.since == @time }
 
 pub type Day { pub readonly diary: List<Event> } where diary.size > 0
+  claim every event in @diary { laws.is_sound(event.house) }
+  claim every at in 1..@diary.size { follows(@diary[at - 1].house, @diary[at]) }
+
+spec fn follows(before: House, event: Event) -> Bool { laws.mends_nothing(before, event.house) }
 
 pub fn Day.new() -> Day {
   Day { diary: [Event { time: hours.morning, story: "You let yourself in.", house: House {} }] }
@@ -26,6 +31,15 @@ pub fn Day.actions(self) -> List<Action> { @diary.filter_map(event => event.acti
 pub fn Day.act(edit self, action: Action) {
   // A refused action takes no time and changes nothing.
   claim if fails { identical(self, old self) }
+
+  // One that's allowed is added to the diary, at the time that was shown, and rewrites none of it.
+  claim if succeeds {
+    (old @diary).is_prefix_of(@diary)
+      and @diary.size > (old @diary).size
+      and @diary[(old @diary).size].action == action
+      and @diary[(old @diary).size].time == (old self).house().now
+      and every later in (old @diary).size + 1..@diary.size { @diary[later].action is none }
+  }
 
   @diary.append(events_from(@house(), action))
 }
@@ -61,6 +75,16 @@ pub fn Day.finish(edit self) {
 
 // Takes back the last action and all that followed it. Returns false if there's none.
 pub fn Day.undo(edit self) -> Bool {
+  claim result == (old @diary).any(event => event.action is not none)
+  claim if result {
+    @diary.is_prefix_of(old @diary)
+      and @diary.size < (old @diary).size
+      and (old @diary)[@diary.size].action is not none
+      and every later in @diary.size + 1..(old @diary).size { (old @diary)[later].action is none }
+  } else {
+    identical(self, old self)
+  }
+
   last = @diary.find_last_where(event => event.action is not none) else return false
   @diary.truncate(last)
   true

@@ -49,6 +49,13 @@ pub fn House.is_at_hand(self, item: Item) -> Bool {
 }
 
 pub fn House.trace(self, spot: Spot) -> Trace {
+  claim every item: Item {
+    if @place_of(item) == :inside(spot) { result is :holding(_) }
+  }
+
+  claim result == @marks[Int(spot)]
+    or (result is :holding(item) and @place_of(item) == :inside(spot))
+
   if @items_at(:inside(spot)).first() is some(item) { :holding(item) } else { @marks[Int(spot)] }
 }
 
