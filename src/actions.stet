@@ -41,6 +41,9 @@ pub fn perform(edit house: House, action: Action) -> Text {
 
   // Nothing is done from another room.
   claim if succeeds and laws.is_sound(old house) { laws.changes_only(house.here, old house, house) }
+  claim if succeeds and ((old house).soles?.since else 0) < (old house).now {
+    house.now == (old house).now and laws.treads_truly(old house, house.now, house)
+  }
 
   match action {
     :go(room) => go(edit house, room)

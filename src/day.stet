@@ -3,7 +3,7 @@ import ./actions { Action, Refusal }
 import ./hours { Time }
 import ./house { House }
 import ./laws
-import ./manor { Spot }
+import ./manor { Spot, Stain }
 
 pub const minutes_per_action = 5
 
@@ -13,10 +13,18 @@ pub data Event { time: Time, story: Text, house: House, action: Action? = none }
 fn Event.dirtied_shoes(self) -> Bool { @house.soles is some(soles) and soles.since == @time }
 
 pub type Day { pub readonly diary: List<Event> } where diary.size > 0
-  claim every event in @diary { laws.is_sound(event.house) }
+  claim every event in @diary { is_settled(event.house) }
+  claim @diary[0].house.soles is none
   claim every at in 1..@diary.size { follows(@diary[at - 1].house, @diary[at]) }
 
-spec fn follows(before: House, event: Event) -> Bool { laws.mends_nothing(before, event.house) }
+// Time has moved on since the shoes were dirtied, so the next event can't be taken for that one.
+spec fn is_settled(house: House) -> Bool {
+  laws.is_sound(house) and (house.soles?.since else 0) < house.now
+}
+
+spec fn follows(before: House, event: Event) -> Bool {
+  laws.mends_nothing(before, event.house) and laws.treads_truly(before, event.time, event.house)
+}
 
 pub fn Day.new() -> Day {
   Day { diary: [Event { time: hours.morning, story: "You let yourself in.", house: House {} }] }
@@ -45,6 +53,20 @@ pub fn Day.act(edit self, action: Action) {
 }
 
 fn events_from(take house: House, action: Action) -> List<Event> {
+  proved require is_settled(house)
+
+  claim if succeeds {
+    1 <= result.size <= 2
+      and result[0].action == action
+      and result[0].time == (old house).now
+      and follows(old house, result[0])
+      and is_settled(result[0].house)
+  }
+
+  claim if succeeds and result.size == 2 {
+    result[1].action is none and follows(result[0].house, result[1]) and is_settled(result[1].house)
+  }
+
   start = house.now
   if start == hours.evening { fail Refusal { reason: "The day is over." } }
   story = actions.perform(edit house, action)
@@ -118,5 +140,41 @@ pub fn Day.cause_of(self, spot: Spot) -> Int? {
 
 // Returns the position of the event that most recently dirtied the shoes, up to and including `at`.
 pub fn Day.soiling_before(self, at: Int) -> Int? {
+  claim if result is some(soiling) {
+    0 <= soiling <= at
+      and @diary[soiling].dirtied_shoes()
+      and every later in soiling + 1..at + 1 { not @diary[later].dirtied_shoes() }
+  } else {
+    every earlier in 0..at + 1 { not @diary[earlier].dirtied_shoes() }
+  }
+
   @diary[..at + 1].find_last_where(event => event.dirtied_shoes())
+}
+
+// Footprints can always be traced to an event that put their stain on the shoes, and that very
+// dirt stayed on the shoes until the footprints were made.
+pub proof fn footprints_are_traced(day: Day, spot: Spot, stain: Stain, at: Int) {
+  require day.house().trace(spot) == :footprints(stain) and day.cause_of(spot) == at
+
+  claim day.soiling_before(at) is some(soiling)
+    and day.diary[soiling].house.soles is some(dirt)
+    and dirt.stain == stain
+    and dirt.since == day.diary[soiling].time
+    and every between in soiling..at { laws.have_same_dirt(day.diary[between].house.soles, dirt) }
+
+  if not day.diary[at].dirtied_shoes() {
+    dirt_goes_back(day, day.soiling_before(at) else 0, at - 1)
+  }
+}
+
+proof fn dirt_goes_back(day: Day, first: Int, last: Int) {
+  require 0 <= first <= last < day.diary.size and day.diary[last].house.soles is not none
+  require every later in first + 1..last + 1 { not day.diary[later].dirtied_shoes() }
+  decreases last
+
+  claim every between in first..last + 1 {
+    laws.have_same_dirt(day.diary[between].house.soles, day.diary[last].house.soles)
+  }
+
+  if first < last { dirt_goes_back(day, first, last - 1) }
 }
