@@ -5,7 +5,7 @@ import ./day
 import ./hours { Time }
 import ./house { House }
 import ./manor { Direction, Item, Room, Spot }
-import ./vocabulary { Verb }
+import ./vocabulary { Noun, Verb }
 
 pub type Command =
   | act(Action)
@@ -35,8 +35,40 @@ data Mentions {
 
 fn refusal(reason: Str) -> Refusal { Refusal { reason } }
 
+spec fn says(said: [Text], noun: Noun) -> Bool {
+  any word in said {
+    not vocabulary.is_filler(word) and vocabulary.noun(word) == noun
+  }
+}
+
+// The words name the spot, and no room but its own. If they only say "floor" or "all", which any
+// room has, then they give no direction either.
+spec fn point_to(said: [Text], spot: Spot) -> Bool {
+  is_implied = says(said, :everything) or (spot.kind == :floor and says(said, :floor))
+  (every room: Room {
+    if says(said, :room(room)) { room == spot.room }
+  })
+    and (says(said, :spot(spot))
+      or (is_implied and every way: Direction { not says(said, :way(way)) }))
+}
+
+pub spec fn asks_to_examine(line: Str, spot: Spot) -> Bool {
+  said = vocabulary.words(line)
+  vocabulary.leading_verb(said) is some((verb, size))
+    and verb is :examine | :look | :open
+    and point_to(said[size..], spot)
+}
+
 // The house says what "the floor" or "north" means, and what there is to write with.
 pub fn parse(line: Str, house: House) -> Command {
+  claim if succeeds {
+    every spot: Spot {
+      if spot.room == house.here and (result == :examine(spot) or result == :examine_all) {
+        asks_to_examine(line, spot)
+      }
+    }
+  }
+
   said = vocabulary.words(line)
   first = said.first() else fail refusal("Type a command, or HELP.")
   (verb, size) = vocabulary.leading_verb(said) else {
@@ -63,9 +95,31 @@ pub fn parse(line: Str, house: House) -> Command {
   interpret(verb, first, mentions(rest, house.here), house)
 }
 
+// Nothing is made up, and no room or direction is overlooked.
+spec fn is_drawn_from(found: Mentions, said: [Text]) -> Bool {
+  (if found.spot is some(spot) {
+    says(said, :spot(spot)) or (spot.kind == :floor and says(said, :floor))
+  })
+    and (if found.has_everything { says(said, :everything) })
+    and (every room: Room {
+      if says(said, :room(room)) { found.rooms.has(room) or found.spot == room.floor }
+    })
+    and every way: Direction {
+      if says(said, :way(way)) { found.way is not none }
+    }
+}
+
 fn mentions(said: [Text], here: Room) -> Mentions {
+  claim if succeeds { is_drawn_from(result, said) }
+
   var found = Mentions {}, has_floor = false
-  for word in said {
+  for at, word in said {
+    invariant is_drawn_from(found, said[..at])
+    invariant if has_floor { says(said[..at], :floor) }
+    invariant every room: Room {
+      if says(said[..at], :room(room)) { found.rooms.has(room) }
+    }
+
     if vocabulary.is_filler(word) { continue }
     noun = vocabulary.noun(word) else fail unknown(word)
     match noun {
@@ -103,6 +157,16 @@ fn Mentions.item(self) -> Item? {
 
 // `word` is the verb as it was typed, for asking what was left out.
 fn interpret(verb: Verb, word: Str, found: Mentions, house: House) -> Command {
+  claim if succeeds and result is :examine(_) | :examine_all {
+    verb is :examine | :look | :open
+      and (every room in found.rooms { room == house.here })
+      and if result is :examine(spot) {
+        found.spot == spot and (spot.kind != :floor or found.way is none)
+      } else {
+        found.has_everything and found.spot is none and found.way is none
+      }
+  }
+
   match verb {
     :go => go(found, house.here)
     :look => if found == (Mentions {}) { :look } else { examine(found, house) }
@@ -240,11 +304,7 @@ fn write(take said: List<Text>, house: House) -> Action {
 }
 
 // Removes the last phrase such as "with the jam" from the words, and returns its noun.
-fn take_phrase(
-  edit said: List<Text>,
-  prepositions: [Str],
-  is_wanted: fn(vocabulary.Noun) -> Bool,
-) -> vocabulary.Noun? {
+fn take_phrase(edit said: List<Text>, prepositions: [Str], is_wanted: fn(Noun) -> Bool) -> Noun? {
   for start in reverse 0..said.size {
     if not prepositions.has(said[start]) { continue }
     at = if said.get(start + 1) == "the" { start + 2 } else { start + 1 }

@@ -44,11 +44,23 @@ pub fn Game.respond(edit self, line: Str) -> Text {
   // A refused line costs nothing.
   claim if fails { identical(self, old self) }
 
+  // A line makes clues only of what it names, in the room where it's typed, on the first day.
+  claim every spot: Spot {
+    if @notes.clues.has(spot) and not (old @notes.clues).has(spot) {
+      old @phase == :today(spot.room) and commands.asks_to_examine(line, spot)
+    }
+  }
+
   @obey(commands.parse(line, @house()))
 }
 
 fn Game.obey(edit self, command: Command) -> Text {
   claim if fails { identical(self, old self) }
+
+  // Looking about and asking for help take no time, and move nothing.
+  claim if command is not :act(_) | :undo | :sleep | :finish | :quit {
+    identical(@phase, old @phase)
+  }
 
   // What a clue demands never changes.
   claim identical(@notes.foreseen, old @notes.foreseen)

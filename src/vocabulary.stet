@@ -70,6 +70,8 @@ pub fn words(line: Str) -> List<Text> {
 
 // Returns the verb that the words begin with, and how many of them it takes up.
 pub fn leading_verb(said: [Text]) -> (Verb, Int)? {
+  claim if result is some((_, size)) { 1 <= size <= said.size }
+
   for size in reverse 1..min(said.size, 2) + 1 {
     phrase = said[..size].join(" ")
     if Verb.all.first_where(verb => is_among(phrase, verb.phrases)) is some(verb) {
