@@ -141,6 +141,36 @@ test "no short line makes a clue of what it doesn't name" {
   }
 }
 
+test "on the first day, every action but walking is refused" (action: Action, room: Room) {
+  var game = Game { ..vase_case(), phase: :today(room) }
+  if action is :go(goal) {
+    expect game.obey(:act(action)) succeeds
+    expect game.phase == :today(goal)
+  } else {
+    expect game.obey(:act(action)) fails Refusal { .. }
+  }
+}
+
+test "a message counts whatever its capitals and punctuation, but not in other words or pigment" {
+  (line, verdict): (Str, Str) = each(
+    ("write BUY MILK with jam", "No paradoxes."),
+    ("write \"Buy... milk!\" on the mirror in jam", "No paradoxes."),
+    ("write buy more milk with jam", "1 paradox."),
+    ("write buy milk with flour", "1 paradox."),
+  )
+
+  script: List<Action> = [
+    :go(:kitchen),
+    :pick_up(:jam),
+    :go(:hall),
+    :go(:bathroom),
+    :write("BUY MILK", :jam),
+  ]
+  var game = Game.new(Case { number: 1, incident: :threat, script })
+  _ = game.type_in(["up", "x mirror", "sleep", "s", "take jam", "take flour", "n", "up", line])
+  expect game.respond("finish").contains(verdict)
+}
+
 test "examining tomorrow shows the present, and binds nothing" {
   var game = vase_case()
   expect game.type_in(["sleep", "east", "x vase"]) == "The vase is whole."

@@ -38,3 +38,18 @@ test "a wrong option is refused" with scenarios {
   arguments = each("--case 0", "--case 10000", "--case x", "--solution")
   with_game(() => { expect run_command(arguments).exit_code == 2 })
 }
+
+test "the game in README.md plays as it says, and a refused line costs no time" with scenarios {
+  input = "examine clock\ngo to the parlour\nexamine vase\nsleep\neast\nkick the clock\nxyzzy\nsing\nwest\nwait until 10:55\nkick the clock\nfinish\n"
+  with_game(() => {
+    expect run_command("--case 12", input: input).stdout.contains("""
+      The clues, explained:
+      - The vase is smashed.
+          At 9:05: You sing an aria, and attempt the top C, which is too much for
+          the vase. Six centuries of Ming come to an end.
+      - The clock has stopped at 10:55.
+          At 10:55: You give the clock a thoughtful kick. The clock coughs, and
+          stops at 10:55.
+      """)
+  })
+}

@@ -23,3 +23,9 @@ grep -q '^Paradoxes:' out
   printf '\nfinish\n'
 } | "$PROGRAM" --case 1 > out
 grep -q 'The mirror says IN ON WITH' out
+
+# Input that can't be read, such as a folder, ends the game with exit code 2.
+status=0
+"$PROGRAM" --case 1 < . > out 2> errors || status=$?
+test "$status" -eq 2
+grep -q '^footprints: ' errors
