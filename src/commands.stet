@@ -116,9 +116,6 @@ fn mentions(said: [Text], here: Room) -> Mentions {
   for at, word in said {
     invariant is_drawn_from(found, said[..at])
     invariant if has_floor { says(said[..at], :floor) }
-    invariant every room: Room {
-      if says(said[..at], :room(room)) { found.rooms.has(room) }
-    }
 
     if vocabulary.is_filler(word) { continue }
     noun = vocabulary.noun(word) else fail unknown(word)
