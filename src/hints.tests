@@ -199,33 +199,38 @@ fn advice(spot: Spot, wanted: Trace, lines: Str) -> Text {
 }
 
 test advice {
-  :vase, :ruined, ""                              => "KICK it. Or THROW something hard at it."
-  :vase, :ruined, "s, take cat, n, e, drop cat"   => "KICK it. Or THROW something hard at it. Or leave it to the cat, who's loose there."
+  :vase, :ruined, ""                                     => "KICK it. Or THROW something hard at it."
+  :vase, :ruined, "s, take cat, n, e, drop cat"          => "KICK it. Or THROW something hard at it. Or leave it to the cat, who's loose there."
   :vase, :ruined, "s, take cat, n, e, wait until noon, drop cat" => "KICK it. Or THROW something hard at it."
-  :cake, :ruined, ""                              => "KICK it. Or THROW something hard at it."
-  :cake, :nibbled, ""                             => "EAT some. Or leave it to the cat, who's loose there."
-  :cake, :nibbled, "s, take cat"                  => "EAT some."
-  :cake, :nibbled, "s, kick cake"                 => "There's no mending that, unless you UNDO your way back."
-  :safe, :plain, ""                               => "First OPEN the safe, with the key or the poker."
-  :safe, :plain, "take key, w, open safe"         => "First TAKE the ruby, which is there now."
+  :cake, :ruined, ""                                     => "KICK it. Or THROW something hard at it."
+  :cake, :nibbled, ""                                    => "EAT some. Or leave it to the cat, who's loose there."
+  :cake, :nibbled, "s, take cat"                         => "EAT some."
+  :cake, :nibbled, "s, kick cake"                        => "There's no mending that, unless you UNDO your way back."
+  :safe, :plain, ""                                      => "First OPEN the safe, with the key or the poker."
+  :safe, :plain, "take key, w, open safe"                => "First TAKE the ruby, which is there now."
   :safe, :holding(:ink), "take key, w, open safe, take ruby" => "PUT it there. The ink is in the study."
-  :pond, :holding(:ruby), ""                      => "First OPEN the safe, with the key or the poker."
-  :pond, :holding(:hat), ""                       => "PUT it there. The hat is in the hall. Or THROW it there."
-  :pond, :holding(:cat), ""                       => "PUT it there. The cat is in the kitchen."
-  :hall_floor, :footprints(:water), ""            => "SPILL some there, and DANCE in it. The jug is in the bathroom. Or STEP IN the pond, and then walk straight in or DANCE there. Or STEP IN the bath, and then walk straight in or DANCE there."
-  :study_floor, :footprints(:mud), ""             => "SPILL some there, and DANCE in it. The flowerpot is in the garden."
-  :study_floor, :footprints(:ink), "w, spill ink" => "DANCE in what's spilt there."
-  :study_floor, :footprints(:jam), "w, spill ink" => "First MOP up what's spilt there. The mop is in the bathroom."
-  :study_floor, :spill(:soot), ""                 => "SPILL it there, and then WIPE your FEET if you don't want a trail. The coal is in the parlour."
-  :study_floor, :plain, "w, spill ink"            => "MOP it. The mop is in the bathroom."
-  :portrait, :moustache(:jam), "s, take jam"      => "DRAW on it, or THROW and hope. You have the jam."
-  :mirror, :writing("BOO", :ink), ""              => "WRITE those very words on it. The ink is in the study."
-  :clock, :stopped(10 * 60), "wait until 9:59"    => "WAIT UNTIL then in the hall, and STOP it. Or SET it with the key, which is cheating."
-  :clock, :stopped(10 * 60), "wait until 9:50, w" => "STOP it as soon as you can get to it. Or SET it with the key, which is cheating."
-  :clock, :stopped(10 * 60), "wait until 9:51, w" => "SET it with the key, which is cheating."
-  :clock, :stopped(10 * 60), "stop clock"         => "SET it with the key, which is cheating."
-  :clock, :stopped(6 * 60), ""                    => "SET it with the key, which is cheating."
-  :clock, :plain, "stop clock"                    => "WIND it, with the key."
+  :pond, :holding(:ruby), ""                             => "First OPEN the safe, with the key or the poker."
+  :pond, :holding(:hat), ""                              => "PUT it there. The hat is in the hall. Or THROW it there."
+  :pond, :holding(:cat), ""                              => "PUT it there. The cat is in the kitchen."
+  :hall_floor, :footprints(:water), ""                   => "SPILL some there, and DANCE in it. The jug is in the bathroom. Or STEP IN the pond, and then walk straight in or DANCE there. Or STEP IN the bath, and then walk straight in or DANCE there."
+  :study_floor, :footprints(:mud), ""                    => "SPILL some there, and DANCE in it. The flowerpot is in the garden."
+  :study_floor, :footprints(:ink), "w, spill ink"        => "DANCE in what's spilt there."
+  :study_floor, :footprints(:jam), "w, spill ink"        => "First MOP up what's spilt there. The mop is in the bathroom."
+  :study_floor, :spill(:soot), ""                        => "SPILL it there, and then WIPE your FEET if you don't want a trail. The coal is in the parlour."
+  :study_floor, :plain, "w, spill ink"                   => "MOP it. The mop is in the bathroom."
+  :portrait, :moustache(:jam), "s, take jam"             => "DRAW on it, or THROW and hope. You have the jam."
+  :mirror, :writing("BOO", :ink), ""                     => "WRITE those very words on it. The ink is in the study."
+  :clock, :stopped(10 * 60), "wait until 9:59"           => "WAIT UNTIL then in the hall, and STOP it. Or SET it with the key, which is cheating."
+  :clock, :stopped(10 * 60), "wait until 9:50, w"        => "STOP it as soon as you can get to it. Or SET it with the key, which is cheating."
+  :clock, :stopped(10 * 60), "wait until 9:51, w"        => "SET it with the key, which is cheating."
+  :clock, :stopped(10 * 60), "stop clock"                => "SET it with the key, which is cheating."
+  :clock, :stopped(6 * 60), ""                           => "SET it with the key, which is cheating."
+  :clock, :plain, "stop clock"                           => "WIND it, with the key."
+  :clock, :plain, "stop clock, s, take cat, n, drop cat" => "WIND it, with the key.\nMind the cat, who's loose in the hall, and will get at the clock at noon."
+  :clock, :stopped(0), "s, take cat, n, drop cat"        => "SET it with the key, which is cheating. Or leave it to the cat, who's loose there."
+  :clock, :stopped(60), "s, take cat, n, drop cat"       => "SET it with the key, which is cheating.\nMind the cat, who's loose in the hall, and will get at the clock at noon."
+  :mirror, :writing("BOO", :ink), "s, take cat, n, u, drop cat" => "WRITE those very words on it. The ink is in the study.\nMind the cat, who's loose in the bathroom, and will get at the mirror at noon."
+  :vase, :ruined, "wait until 5:55"                      => "KICK it. Or THROW something hard at it.\nIt's getting late. If there isn't time before six, UNDO your way back."
 }
 
 test "a hint about a floor comes after any other" {
