@@ -25,9 +25,13 @@
 - An item can be used if it's carried or lying in the room. There's no limit on what's carried, a hiding place holds one item, and ink, jam and the like never run out.
 - Dirty shoes mark the next two floors. New footprints replace old ones. A spill dirties the shoes of whoever makes it or walks in, and stays until it's mopped, rinsed, covered by another or danced into footprints.
 - The report traces footprints to the last thing that dirtied the shoes. A dance in a spill counts as that, so it explains its own footprints.
+- Standing in the pond or the bath wets the shoes. The fireplace gives soot, the begonias mud and the cake jam, and those last two are flattened. Running the bath floods the floor.
+- Ink, jam and the like leave a moustache on the portrait, and a spill if they're spread on anything else. The mop cleans floors, the portrait and the mirror, and the jug rinses the last two.
+- A kick or something hard breaks glass or stops the clock, and anything squashes the cake or the begonias. The key, hat, flour, kipper and duck are soft. Singing breaks the room's glass, and so does playing the piano with something in it.
+- What's thrown at an empty hiding place lands in it, unless that's the safe. The cat can't be thrown, but if he's at hand he follows a thrown kipper, as a hard blow.
 - What's smashed, flattened or eaten can't be mended. `undo` takes back the second day's actions one at a time, with no penalty, until the report is given.
 - The clock can be stopped by hand or by a blow. With the key, it can be set to any time or started again.
-- At noon the cat damages one thing in the room where he's loose, even if the day was finished earlier. He does nothing if he's carried or put away.
+- At noon the cat damages one thing in the room where he's loose, even if the day was finished earlier: he stops the clock, breaks the window, vase or mirror, nibbles the cake, or flattens the begonias. He does nothing if he's carried or put away.
 - A hint is about one unmet clue, with floors last. It warns if the cat is set to spoil any clue, and after 5:15 that time may run out. Following it may undo another clue that can be made again, such as a clean floor.
 - The rank depends only on the number of paradoxes, and on how many of the case's traces were examined. Three paradoxes or more is a disgrace, and one or two bring a fine. With none, finding every trace makes a Chief Inspector, at least half an Inspector, fewer a Constable, and finding none earns a rebuke.
 - `quit`, or the end of the input, ends the game with no report and exit code 0. Nothing is saved. A wrong option or unreadable input exits with 2.

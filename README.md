@@ -43,22 +43,49 @@ rules.
 
 - A detail becomes a clue just when you examine it, in its room, on the first day. No command
   removes a clue or changes what it demands.
+- A typed line makes a clue only if it has a verb for examining, names that detail (or says "floor"
+  or "all", with no direction), and names no other room. Splitting a line into words, and what each
+  word means, are only tested.
 - The paradoxes are exactly the clues that the house doesn't bear out. So an unexamined detail is
   never one, and two days that agree on the examined details have the same paradoxes.
 - The event that's picked to explain a clue did change that detail to how it ended up, and nothing
   changed it afterward. If no event is picked, the detail was the same all day.
-- A line that's refused changes nothing in the game, including the time.
+- Footprints can always be traced to an event that dirtied your shoes with their stain, and the
+  shoes were neither cleaned nor dirtied again in between. Which actions dirty them is only tested.
+- An action is added to the end of the diary, and taking one back removes just the last action and
+  what followed it. That `undo` and the other commands reach those steps is only tested.
+- No action changes a detail outside the room where it ends, or mends what's smashed, flattened or
+  eaten. A hiding place holds one item at most. On his turn, the cat changes one detail at most, in
+  the room where he's loose.
+- The top rank takes every trace and no paradox, any paradox ranks below every game without one,
+  and doing better never ranks lower. Counting the traces for it is only tested.
+- A line that's refused changes nothing in the game, including the time. Looking, examining, notes
+  and hints take no time and move nothing. That a sensible line is accepted is only tested.
 
 ## What's only tested
 
 - Every one of the 9,999 cases is solved with no paradox, by examining everything and then typing
-  its own day as commands. Each time a case starts, its clues are made by playing that day.
-- The report prints those paradoxes and events, and traces footprints to what dirtied your shoes.
+  its own day as commands.
+- Which actions are allowed, what each does, the time it takes, and the cat's turn at noon agree
+  with a separate model of the rules, src/rulebook.tests. That's tried on every case's day, and on
+  a thousand random days with `undo`.
+- The report prints those paradoxes and ranks, and on a thousand random days it tells just the
+  events that the model blames. Only some of the actions' stories have their wording checked.
+- On three thousand random days, each piece of advice in a hint works when it's typed in, and ruins
+  no other clue for good, unless the cat or the hour gets in the way and the hint warned of that.
+  Nothing checks that following one hint after another solves a whole case.
 - Two traces are described in the same words only if they count as the same.
-- How a line is understood, what each action does, the cat, `undo` and a few of the hints.
+- How a line is understood as an action, the shimmer, and the exit codes.
+
+## What's checked at run time
+
+- Each time a case starts, its clues are made by playing its day. If an action were refused, the
+  game would stop with an error.
+- A message on the mirror has no small letters or punctuation, apart from a colon.
 
 ## The code
 
-In src/, `manor`, `house`, `actions` and `day` are the world and its rules. `cases` makes up a day,
-`notebook` judges another against it, and `report` tells the result. `vocabulary` and `commands`
-read what's typed, `game` answers it, and only `main` reads or prints.
+In src/, `manor`, `house`, `actions` and `day` are the world and its rules, and `laws` has the terms
+for claims about them. `cases` makes up a day, `notebook` judges another against it, and `report`
+tells the result. `vocabulary` and `commands` read what's typed, `game` answers it with the help of
+`hints`, and only `main` reads or prints. To change a rule, change rulebook.tests too.
