@@ -252,3 +252,10 @@ test "a refused line changes nothing, and tomorrow never changes the notebook" (
     if before.phase is :tomorrow(_) { expect game.notes == before.notes }
   }
 }
+
+test "a line about something else doesn't end the game, or the first day" {
+  var game = vase_case()
+  if each(false, true) { _ = game.respond("sleep") }
+  line = each("quit the hall", "finish the song", "finish off the jar", "bed of begonias")
+  expect game.respond(line) fails Refusal { .. }
+}
