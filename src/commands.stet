@@ -59,6 +59,12 @@ pub spec fn asks_to_examine(line: Str, spot: Spot) -> Bool {
     and point_to(said[size..], spot)
 }
 
+spec fn speaks_only_of_ending(line: Str) -> Bool {
+  said = vocabulary.words(line)
+  vocabulary.leading_verb(said) is some((_, size))
+    and every word in said[size..] { word is "please" | "the" | "day" | "to" | "bed" | "sleep" }
+}
+
 // The house says what "the floor" or "north" means, and what there is to write with.
 pub fn parse(line: Str, house: House) -> Command {
   claim if succeeds {
@@ -68,6 +74,9 @@ pub fn parse(line: Str, house: House) -> Command {
       }
     }
   }
+
+  // These can't be taken back, so a line about anything else is never taken for one of them.
+  claim if succeeds and result is :sleep | :finish | :quit { speaks_only_of_ending(line) }
 
   said = vocabulary.words(line)
   first = said.first() else fail refusal("Type a command, or HELP.")
