@@ -94,6 +94,8 @@ pub fn parse(line: Str, house: House) -> Command {
     :wait => return :act(wait(rest, house.now))
     :go if rest == ["to", "bed"] or rest == ["to", "sleep"] => return :sleep
     :finish if rest == ["day"] or rest == ["the", "day"] => return :finish
+    :sleep | :finish | :quit if not rest.all(word => word == "please") =>
+      fail refusal("That can't be taken back. If you mean it, just type {unicode.upper(first)}.")
     :put if rest.last() is some(last) and hours.parse(last) is some(time) => {
       if mentions(rest[..rest.size - 1], house.here).spot != :clock { fail refusal("Set what?") }
       return :act(:set_clock(hours.dial_at(time)))
@@ -173,6 +175,8 @@ fn interpret(verb: Verb, word: Str, found: Mentions, house: House) -> Command {
       }
   }
 
+  claim if succeeds and result is :sleep | :finish | :quit { verb is :sleep | :finish | :quit }
+
   match verb {
     :go => go(found, house.here)
     :look => if found == (Mentions {}) { :look } else { examine(found, house) }
@@ -187,7 +191,7 @@ fn interpret(verb: Verb, word: Str, found: Mentions, house: House) -> Command {
     :hint => :hint
     :undo => :undo
     :sleep => :sleep
-    :finish if found == (Mentions {}) => :finish
+    :finish => :finish
     :quit => :quit
     else => :act(action(verb, word, found, house))
   }

@@ -86,3 +86,9 @@ test "a message loses its punctuation, whatever is typed" (typed: Text) {
     expect not message.has('-') and not message.has('\n')
   }
 }
+
+test "the plain ways to end a day are understood" {
+  expect in_room(:hall, each("sleep", "Bed!", "go to bed", "go to sleep")) == :sleep
+  expect in_room(:hall, each("finish", "done", "end the day", "finish, please")) == :finish
+  expect in_room(:hall, each("quit", "q")) == :quit
+}
