@@ -259,3 +259,8 @@ test "a line about something else doesn't end the game, or the first day" {
   line = each("quit the hall", "finish the song", "finish off the jar", "bed of begonias")
   expect game.respond(line) fails Refusal { .. }
 }
+
+test "examining the floor by a fitting doesn't make a clue of the fitting" {
+  expect vase_case().clues_from(:garden, "examine the footprints around the pond") == []
+  expect vase_case().clues_from(:hall, "x floor under the clock") == []
+}
