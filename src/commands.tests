@@ -92,3 +92,25 @@ test "the plain ways to end a day are understood" {
   expect in_room(:hall, each("finish", "done", "end the day", "finish, please")) == :finish
   expect in_room(:hall, each("quit", "q")) == :quit
 }
+
+// Any words at all can be a message.
+const verbs_with_objects: List<Verb> = Verb.all.filter(verb => verb != :write)
+
+// Returns what a line is taken to ask for, or none if it's refused.
+fn meaning(room: Room, line: Str) -> Command? {
+  in_room(room, line) catch _ { return none }
+}
+
+test "naming what the floor is next to never turns a command on that thing" {
+  spot = each(Spot.all.filter(spot => spot.kind != :floor))
+  for verb in verbs_with_objects {
+    for object in ["the floor", "the footprints", "the ink on the ground", "the hat at the floor"] {
+      for near in ["under", "underneath", "around", "at", "and"] {
+        short = "{verb.phrases.cut('|').0} {object}"
+        long = "{short} {near} the {spot.noun}"
+        intended = meaning(spot.room, short)
+        expect (long, meaning(spot.room, long) else intended) == (long, intended)
+      }
+    }
+  }
+}
