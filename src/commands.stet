@@ -5,7 +5,7 @@ import ./day
 import ./hours { Time }
 import ./house { House }
 import ./manor { Direction, Item, Room, Spot }
-import ./vocabulary { Noun, Verb }
+import ./vocabulary { Bearing, Noun, Verb }
 
 pub type Command =
   | act(Action)
@@ -123,17 +123,20 @@ spec fn is_drawn_from(found: Mentions, said: [Text]) -> Bool {
 fn mentions(said: [Text], here: Room) -> Mentions {
   claim if succeeds { is_drawn_from(result, said) }
 
-  var found = Mentions {}, has_floor = false
+  var found = Mentions {}, has_floor = false, bearing = Bearing.near
   for at, word in said {
     invariant is_drawn_from(found, said[..at])
     invariant if has_floor { says(said[..at], :floor) }
 
+    bearing = vocabulary.bearing(word) else bearing
     if vocabulary.is_filler(word) { continue }
     noun = vocabulary.noun(word) else fail unknown(word)
     match noun {
       :item(item) => found.items.push_unique(item)
       :spot(spot) => {
-        if found.spot is some(other) and other != spot {
+        // "The mess on the mirror" is one detail, but "the floor under the mirror" names two.
+        is_beside_floor = has_floor and spot.kind != :floor and bearing is not :on | :off
+        if is_beside_floor or (found.spot is some(other) and other != spot) {
           fail refusal("One thing at a time, please.")
         }
 
@@ -145,6 +148,8 @@ fn mentions(said: [Text], here: Room) -> Mentions {
       :shoes => found.has_shoes = true
       :everything => found.has_everything = true
     }
+
+    bearing = :near
   }
 
   // In "the hall floor", the room is only a part of the spot's name.

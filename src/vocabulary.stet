@@ -41,13 +41,24 @@ pub table Verb | phrases: Str {
 
 pub type Noun = item(Item) | spot(Spot) | room(Room) | way(Direction) | floor | shoes | everything
 
-const fillers = "the|a|an|my|some|of|to|at|in|into|inside|on|onto|over|under|underneath|through|with|using|from|off|out|"
+// How a preposition stands to the noun after it.
+pub type Bearing = on | off | near
+
+pub table bearing(word: Str) -> Bearing? {
+  "in" or "into" or "inside" or "on" or "onto" or "through" => :on
+  "from" or "off" or "out" => :off
+  "over" or "around"       => :near
+  "to" or "at" or "under" or "underneath" or "with" or "using" => :near
+  else                     => none
+}
+
+const fillers = "the|a|an|my|some|of|"
   + "and|top|stone|rubber|ming|grandfather|anniversary|prize|great|wet|muddy|floury|inky|jammy|sooty|"
   + "bottle|jar|sack|bag|lump|room|please|me|song|around"
 
 fn is_among(word: Str, phrases: Str) -> Bool { phrases.split('|').has(word) }
 
-pub fn is_filler(word: Str) -> Bool { is_among(word, fillers) }
+pub fn is_filler(word: Str) -> Bool { is_among(word, fillers) or bearing(word) is not none }
 
 // Splits a line into words in lower case, without punctuation. A time keeps its colon.
 pub fn words(line: Str) -> List<Text> {
