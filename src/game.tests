@@ -264,3 +264,8 @@ test "examining the floor by a fitting doesn't make a clue of the fitting" {
   expect vase_case().clues_from(:garden, "examine the footprints around the pond") == []
   expect vase_case().clues_from(:hall, "x floor under the clock") == []
 }
+
+test "my hands and my bag aren't details of the house" {
+  line = each("examine my hands", "look at everything in my bag", "look all around")
+  expect vase_case().clues_from(:hall, line) == []
+}
