@@ -31,6 +31,7 @@ data Mentions {
   way: Direction? = none,
   has_shoes: Bool = false,
   has_everything: Bool = false,
+  has_trifle: Bool = false,
 }
 
 fn refusal(reason: Str) -> Refusal { Refusal { reason } }
@@ -96,10 +97,8 @@ pub fn parse(line: Str, house: House) -> Command {
     :finish if rest == ["day"] or rest == ["the", "day"] => return :finish
     :sleep | :finish | :quit if not rest.all(word => word == "please") =>
       fail refusal("That can't be taken back. If you mean it, just type {unicode.upper(first)}.")
-    :put if rest.last() is some(last) and hours.parse(last) is some(time) => {
-      if mentions(rest[..rest.size - 1], house.here).spot != :clock { fail refusal("Set what?") }
-      return :act(:set_clock(hours.dial_at(time)))
-    }
+    :put if rest.last() is some(last) and hours.parse(last) is some(time) =>
+      return :act(set_clock(rest[..rest.size - 1], time, house))
     else => {}
   }
 
@@ -147,6 +146,7 @@ fn mentions(said: [Text], here: Room) -> Mentions {
       :floor => has_floor = true
       :shoes => found.has_shoes = true
       :everything => found.has_everything = true
+      :trifle => found.has_trifle = true
     }
 
     bearing = :near
@@ -223,7 +223,7 @@ fn examine(found: Mentions, house: House) -> Command {
 
   if found.item() is some(item) { return :examine_item(item) }
   if found.has_shoes { return :inventory }
-  if found.has_everything {
+  if found.has_everything and not found.has_trifle {
     found.need_rooms(house)
     found.need_no_way()
     return :examine_all
@@ -252,6 +252,9 @@ fn action(verb: Verb, word: Str, found: Mentions, house: House) -> Action {
   // These two name no spot, so nothing later would notice that it's in another room.
   if verb is :dance | :sing and found.spot is some(spot) { actions.need_room(house, spot.room) }
   match (verb, found.item(), found.spot) {
+    (:dance, _, _) => :dance
+    (:sing, _, _) => :sing
+    (_, none, none) if found.has_trifle => fail unclear(word)
     (:step, _, some(spot)) => :step_in(spot)
     (:step, some(item), none)
       if house.trace(house.here.floor) is :spill(stain) and item.stain == stain =>
@@ -278,8 +281,6 @@ fn action(verb: Verb, word: Str, found: Mentions, house: House) -> Action {
     } else {
       :daub(item, spot)
     }
-    (:dance, _, _) => :dance
-    (:sing, _, _) => :sing
     (:play, none, none | some(:piano)) => :play_piano
     (:eat, none, some(:cake)) => :eat_cake
     (:eat, some(_), _) => fail refusal("Not on duty. You might make an exception for cake.")
@@ -287,8 +288,19 @@ fn action(verb: Verb, word: Str, found: Mentions, house: House) -> Action {
     (:flood, none | some(:jug), none | some(:bath)) => :run_bath
     (:stop, none, some(:clock)) => :stop_clock
     (:stop, some(item), some(:clock)) => :hit(:clock, item)
-    else => fail refusal("I can't tell what you want to {word}, or how. HELP has examples.")
+    else => fail unclear(word)
   }
+}
+
+fn unclear(word: Str) -> Refusal {
+  refusal("I can't tell what you want to {word}, or how. HELP has examples.")
+}
+
+fn set_clock(said: [Text], time: Int, house: House) -> Action {
+  found = mentions(said, house.here)
+  is_clock = if found.spot is some(spot) { spot == :clock } else { said.has("hands") }
+  if not is_clock { fail refusal("Set what?") }
+  :set_clock(hours.dial_at(time))
 }
 
 // Chooses what to draw or write with, if there's only one thing that could be meant.

@@ -31,6 +31,10 @@ test "ordinary phrasings are understood" {
     ("draw a moustache in soot", :daub(:coal, :portrait)),
     ("write in jam on the mirror: \"buy milk\"", :write("BUY MILK", :jam)),
     ("set the clock to 3.15pm", :set_clock(3 * 60 + 15)),
+    ("set the hands to 4", :set_clock(4 * 60)),
+    ("squash the cake with my hands", :hit(:cake, none)),
+    ("sing me a song", :sing),
+    ("play a song", :play_piano),
     ("wait", :wait_until(9 * 60 + 5)),
     ("wait for an hour", :wait_until(10 * 60)),
     ("wait until 2 pm", :wait_until(14 * 60)),

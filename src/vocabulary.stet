@@ -6,7 +6,7 @@ import ./manor { Direction, Item, Room, Spot }
 pub table Verb | phrases: Str {
   go           | "go|walk|enter|head|run"
   step         | "step|stand|sit|paddle|wade|climb|trample|tread|swim|bathe|get in|get into|jump in|jump into|jump on"
-  look         | "look|l|look around|look round"
+  look         | "look|l|look around|look round|look all"
   examine      | "examine|x|inspect|search|read|check|lift|investigate"
   get          | "take|get|grab|steal|pick|carry|remove|fetch"
   put          | "put|drop|hide|place|leave|set|stuff|insert|balance|return"
@@ -39,7 +39,16 @@ pub table Verb | phrases: Str {
   quit         | "quit|q"
 }
 
-pub type Noun = item(Item) | spot(Spot) | room(Room) | way(Direction) | floor | shoes | everything
+// A trifle means nothing by itself, but may go with a name, as in "the jar of jam".
+pub type Noun =
+  | item(Item)
+  | spot(Spot)
+  | room(Room)
+  | way(Direction)
+  | floor
+  | shoes
+  | everything
+  | trifle
 
 // How a preposition stands to the noun after it.
 pub type Bearing = on | off | near
@@ -52,9 +61,8 @@ pub table bearing(word: Str) -> Bearing? {
   else                     => none
 }
 
-const fillers = "the|a|an|my|some|of|"
-  + "and|top|stone|rubber|ming|grandfather|anniversary|prize|great|wet|muddy|floury|inky|jammy|sooty|"
-  + "bottle|jar|sack|bag|lump|room|please|me|song|around"
+const fillers = "the|a|an|my|some|of|and|room|please|song|"
+  + "rubber|ming|grandfather|anniversary|prize|great|wet|muddy|floury|inky|jammy|sooty"
 
 fn is_among(word: Str, phrases: Str) -> Bool { phrases.split('|').has(word) }
 
@@ -113,7 +121,7 @@ table synonym(word: Str) -> Noun? {
   "floor" or "ground" or "tiles" or "footprints" or "prints" or "puddle" or "mess" => :floor
   "shoes" or "feet" or "boots"          => :shoes
   "all" or "everything"                 => :everything
-  "pendulum" or "hands"                 => :spot(:clock)
+  "pendulum"                            => :spot(:clock)
   "mat"                                 => :spot(:doormat)
   "painting" or "picture" or "aunt" or "agatha" or "moustache" or "mustache" => :spot(:portrait)
   "chimney" or "hearth" or "flue"       => :spot(:fireplace)
@@ -128,6 +136,9 @@ table synonym(word: Str) -> Noun? {
   "fish"                                => :item(:kipper)
   "admiral"                             => :item(:cat)
   "jewel" or "gem"                      => :item(:ruby)
+  "bottle" or "jar" or "sack" or "bag"  => :trifle
+  "lump" or "stone" or "top"            => :trifle
+  "hands" or "me"                       => :trifle
   else                                  => none
 }
 
