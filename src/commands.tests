@@ -132,3 +132,8 @@ test "a line that's only about me or my belongings is never taken to be about th
     }
   }
 }
+
+test "what's meant for another room isn't done in this one" {
+  expect in_room(:parlour, "sing upstairs") fails Refusal { .. }
+  expect in_room(:hall, "set the clock in the garden to 3") fails Refusal { .. }
+}
