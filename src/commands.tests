@@ -137,3 +137,35 @@ test "what's meant for another room isn't done in this one" {
   expect in_room(:parlour, "sing upstairs") fails Refusal { .. }
   expect in_room(:hall, "set the clock in the garden to 3") fails Refusal { .. }
 }
+
+// Returns the house after a line is typed where nearly any action could be done, or none if the
+// line is refused or isn't an action.
+fn outcome(room: Room, line: Str) -> House? {
+  var house = House { here: room }
+  for item in Item.all {
+    house.move(item, if item == :hat { :carried } else { :loose(room) })
+  }
+
+  house.mark(room.floor, :spill(:ink))
+  house.dirty_shoes(:flour)
+  :act(deed) = (parse(line, house) catch _ { return none }) else return none
+  _ = actions.perform(edit house, deed) catch _ { return none }
+  house
+}
+
+test "a line that points to anywhere else does nothing here" {
+  here = each(Room.all)
+  elsewhere: List<Text> = Room.all.filter(room => room != here).map(room => "in the {room.name}")
+    + Spot.all.filter(spot => spot.room != here).map(spot => "on the {spot.noun}")
+    + ["upstairs", "downstairs", "to the north", "south", "e", "w"]
+  objects: List<Text> = here.spots().map(spot => "the {spot.noun}") + ["", "ink", "hat", "feet"]
+  for place in elsewhere {
+    expect outcome(here, "set the clock {place} to 3") is none
+    for verb in verbs_with_objects.filter(verb => verb != :go) {
+      for object in objects {
+        line = "{verb.phrases.cut('|').0} {object} {place}"
+        expect (line, outcome(here, line) is none) == (line, true)
+      }
+    }
+  }
+}
