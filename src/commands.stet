@@ -29,6 +29,7 @@ data Mentions {
   spot: Spot? = none,
   rooms: List<Room> = [],
   way: Direction? = none,
+  points_away: Bool = false,  // The way isn't just a part of the verb, as it is in "pick up".
   has_shoes: Bool = false,
   has_everything: Bool = false,
   has_trifle: Bool = false,
@@ -142,7 +143,10 @@ fn mentions(said: [Text], here: Room) -> Mentions {
         found.spot = spot
       }
       :room(room) => found.rooms.push(room)
-      :way(way) => found.way = way
+      :way(way) => {
+        found.way = way
+        if word is not "up" | "down" { found.points_away = true }
+      }
       :floor => has_floor = true
       :shoes => found.has_shoes = true
       :everything => found.has_everything = true
@@ -244,13 +248,21 @@ fn Mentions.need_no_way(self) {
   }
 }
 
+fn Mentions.need_here(self, house: House) {
+  @need_rooms(house)
+  if @points_away { fail refusal("You'd have to GO there first.") }
+}
+
 fn action(verb: Verb, word: Str, found: Mentions, house: House) -> Action {
   if found.has_everything { fail refusal("One thing at a time, please.") }
   if found.has_shoes and verb != :clean { fail refusal("Your shoes pick up what you STEP IN.") }
-  found.need_rooms(house)
+  found.need_here(house)
 
-  // These two name no spot, so nothing later would notice that it's in another room.
-  if verb is :dance | :sing and found.spot is some(spot) { actions.need_room(house, spot.room) }
+  // These actions hold no spot, so nothing later would notice that it's in another room.
+  if (verb is :dance | :sing | :get or found.has_shoes) and found.spot is some(spot) {
+    actions.need_room(house, spot.room)
+  }
+
   match (verb, found.item(), found.spot) {
     (:dance, _, _) => :dance
     (:sing, _, _) => :sing
@@ -300,6 +312,7 @@ fn set_clock(said: [Text], time: Int, house: House) -> Action {
   found = mentions(said, house.here)
   is_clock = if found.spot is some(spot) { spot == :clock } else { said.has("hands") }
   if not is_clock { fail refusal("Set what?") }
+  found.need_here(house)
   :set_clock(hours.dial_at(time))
 }
 

@@ -16,7 +16,6 @@ test "ordinary phrasings are understood" {
     ("N", :go(:hall)),
     ("garden", :go(:garden)),
     ("Pick up the jar of jam.", :pick_up(:jam)),
-    ("take the ruby out of the safe", :pick_up(:ruby)),
     ("put down the top hat", :drop(:hat)),
     ("smash vase with poker", :hit(:vase, :poker)),
     ("jump in the pond", :step_in(:pond)),
@@ -25,7 +24,6 @@ test "ordinary phrasings are understood" {
     ("dance on the floor", :dance),
     ("spill flour", :daub(:flour, :kitchen_floor)),
     ("mop up the footprints", :clean(:kitchen_floor)),
-    ("wipe feet on mat", :wipe_feet),
     ("use key on safe", :unlock_safe(:key)),
     ("stop the clock with the gnome", :hit(:clock, :gnome)),
     ("draw a moustache in soot", :daub(:coal, :portrait)),
@@ -41,6 +39,12 @@ test "ordinary phrasings are understood" {
   )
 
   expect in_room(:kitchen, line) == :act(deed)
+}
+
+test "a line may say where in the room a thing is done" {
+  expect in_room(:study, "take the ruby out of the safe") == :act(:pick_up(:ruby))
+  expect in_room(:hall, "wipe feet on mat") == :act(:wipe_feet)
+  expect in_room(:parlour, "stuff the hat up the chimney") == :act(:put(:hat, :fireplace))
 }
 
 test "the only pigment at hand needn't be named" {
