@@ -173,3 +173,10 @@ test "a line that points to anywhere else does nothing here" {
     }
   }
 }
+
+test "stepping around the begonias spares them, and stamping on them doesn't" {
+  expect outcome(:garden, "step around the begonias") is none
+  expect outcome(:garden, "stamp on the begonias") is some(house)
+    and house.trace(:begonias) == :ruined
+  expect outcome(:study, "rub the ink off the portrait") is none
+}
