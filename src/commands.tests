@@ -180,3 +180,28 @@ test "stepping around the begonias spares them, and stamping on them doesn't" {
     and house.trace(:begonias) == :ruined
   expect outcome(:study, "rub the ink off the portrait") is none
 }
+
+test "going off or past a detail never steps in it, and nothing is put on by taking it off" {
+  spot = each(Spot.all)
+  for away in ["off", "out of", "from", "over", "around"] {
+    for verb in ["step", "climb", "wade"] {
+      expect outcome(spot.room, "{verb} {away} the {spot.noun}") is none
+      expect outcome(spot.room, "{verb} {away} the ink") is none
+    }
+  }
+
+  for away in ["off", "out of", "from"] {
+    for verb in ["rub", "empty", "draw", "put"] {
+      expect outcome(spot.room, "{verb} the ink {away} the {spot.noun}") is none
+    }
+  }
+}
+
+test "any way of getting my feet on a fitting comes to the same as stepping on it" {
+  spot = each(Spot.all.filter(spot => spot.kind != :floor))
+  for verb in "{Verb.step.phrases}|{Verb.dance.phrases}".split('|') {
+    for onto in ["in", "into", "on", "onto", "through"] {
+      expect meaning(spot.room, "{verb} {onto} the {spot.noun}") == :act(:step_in(spot))
+    }
+  }
+}
