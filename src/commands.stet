@@ -27,6 +27,7 @@ pub type Command =
 data Mentions {
   items: List<Item> = [],
   spot: Spot? = none,
+  bearings: List<Bearing> = [],  // There's one for each noun, ending with the spot's.
   rooms: List<Room> = [],
   way: Direction? = none,
   points_away: Bool = false,  // The way isn't just a part of the verb, as it is in "pick up".
@@ -131,6 +132,7 @@ fn mentions(said: [Text], here: Room) -> Mentions {
     bearing = vocabulary.bearing(word) else bearing
     if vocabulary.is_filler(word) { continue }
     noun = vocabulary.noun(word) else fail unknown(word)
+    if found.spot is none and not has_floor { found.bearings.push(bearing) }
     match noun {
       :item(item) => found.items.push_unique(item)
       :spot(spot) => {
@@ -147,13 +149,14 @@ fn mentions(said: [Text], here: Room) -> Mentions {
         found.way = way
         if word is not "up" | "down" { found.points_away = true }
       }
-      :floor => has_floor = true
+      :floor => {
+        has_floor = true
+        bearing = :near
+      }
       :shoes => found.has_shoes = true
       :everything => found.has_everything = true
       :trifle => found.has_trifle = true
     }
-
-    bearing = :near
   }
 
   // In "the hall floor", the room is only a part of the spot's name.
@@ -264,9 +267,15 @@ fn action(verb: Verb, word: Str, found: Mentions, house: House) -> Action {
   }
 
   match (verb, found.item(), found.spot) {
+    (:dance, _, some(spot)) if found.bearings.last() == :on and spot.kind != :floor =>
+      :step_in(spot)
     (:dance, _, _) => :dance
     (:sing, _, _) => :sing
     (_, none, none) if found.has_trifle => fail unclear(word)
+    (:step, _, _) if found.bearings.any(bearing => bearing is :off | :past) =>
+      fail refusal("You can STEP IN a thing, or leave it be. To leave the room, GO.")
+    (:put | :pour | :draw, _, some(_)) if found.bearings.last() == :off =>
+      fail refusal("To get something off or out, MOP it or TAKE it.")
     (:step, _, some(spot)) => :step_in(spot)
     (:step, some(item), none)
       if house.trace(house.here.floor) is :spill(stain) and item.stain == stain =>

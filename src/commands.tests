@@ -22,6 +22,10 @@ test "ordinary phrasings are understood" {
     ("go from the kitchen to the hall", :go(:hall)),
     ("spill flour on the path", :daub(:flour, :garden_path)),
     ("dance on the floor", :dance),
+    ("pour out the jam over the floor", :daub(:jam, :kitchen_floor)),
+    ("pour water from the jug on the cake", :daub(:jug, :cake)),
+    ("wade around in the pond", :step_in(:pond)),
+    ("dance around the cake", :dance),
     ("spill flour", :daub(:flour, :kitchen_floor)),
     ("mop up the footprints", :clean(:kitchen_floor)),
     ("use key on safe", :unlock_safe(:key)),
@@ -187,6 +191,7 @@ test "going off or past a detail never steps in it, and nothing is put on by tak
     for verb in ["step", "climb", "wade"] {
       expect outcome(spot.room, "{verb} {away} the {spot.noun}") is none
       expect outcome(spot.room, "{verb} {away} the ink") is none
+      expect outcome(spot.room, "{verb} {away} the ink on the floor") is none
     }
   }
 

@@ -67,7 +67,7 @@ table names_of(spot: Spot) -> Str {
   :cake           => "cake"
   :teapot         => "teapot"
   :bathroom_floor => "floor|bathroom floor|puddle"
-  :mirror         => "mirror|message|writing"
+  :mirror         => "mirror|message|writing|mess on the bathroom mirror"
   :bath           => "bath|bathtub|tub|tap|taps"
   :garden_path    => "path|garden path|ground|prints on the path"
   :begonias       => "begonias|begonia|flowers|flowerbed"

@@ -50,18 +50,18 @@ pub type Noun =
   | everything
   | trifle
 
-// How a preposition stands to the noun after it.
-pub type Bearing = on | off | near
+// How a preposition stands to the nouns after it. "And" ends the reach of the one before.
+pub type Bearing = on | off | past | near
 
 pub table bearing(word: Str) -> Bearing? {
   "in" or "into" or "inside" or "on" or "onto" or "through" => :on
   "from" or "off" or "out" => :off
-  "over" or "around"       => :near
-  "to" or "at" or "under" or "underneath" or "with" or "using" => :near
+  "over" or "around"       => :past
+  "to" or "at" or "under" or "underneath" or "with" or "using" or "and" => :near
   else                     => none
 }
 
-const fillers = "the|a|an|my|some|of|and|room|please|song|"
+const fillers = "the|a|an|my|some|of|room|please|song|"
   + "rubber|ming|grandfather|anniversary|prize|great|wet|muddy|floury|inky|jammy|sooty"
 
 fn is_among(word: Str, phrases: Str) -> Bool { phrases.split('|').has(word) }
