@@ -210,3 +210,8 @@ test "any way of getting my feet on a fitting comes to the same as stepping on i
     }
   }
 }
+
+test "mopping up water doesn't spill it, and nor does filling the jug" {
+  expect in_room(:bathroom, "mop the water off the floor") == :act(:clean(:bathroom_floor))
+  expect in_room(:bathroom, "fill the jug") fails Refusal { .. }
+}
