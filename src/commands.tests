@@ -215,3 +215,23 @@ test "mopping up water doesn't spill it, and nor does filling the jug" {
   expect in_room(:bathroom, "mop the water off the floor") == :act(:clean(:bathroom_floor))
   expect in_room(:bathroom, "fill the jug") fails Refusal { .. }
 }
+
+test "no way of cleaning a detail, or of filling an item, makes a mess" {
+  spot = each(Spot.all)
+  names: List<Text> = Item.all.map(item => "{item.name}") + ["water", "mud", "soot"]
+  for name in names {
+    var lines = List<Text>()
+    if Item.from_name(name) is not none { lines.push("fill the {name} from the {spot.noun}") }
+    for verb in Verb.clean.phrases.split('|') {
+      lines.push("{verb} the {spot.noun} with the {name}")
+      lines.push("{verb} up the {name} on the {spot.noun}")
+      lines.push("{verb} the {name} off the {spot.noun}")
+    }
+
+    for line in lines {
+      house = outcome(spot.room, line) else continue
+      new_marks = house.marks.filter(mark => mark is not :plain | :spill(:ink))
+      expect (line, new_marks.size, house.soles?.stain) == (line, 0, :flour)
+    }
+  }
+}
