@@ -23,7 +23,7 @@
 - A line that would make a clue is refused if it names another room, or gives a direction along with a floor or "all", as in "examine the floor upstairs". "The path" is always the garden's.
 - The second day runs from 9:00 to 6:00. An action happens at the time shown and takes five minutes. Looking, notes and hints take none, and walking is one room at a time.
 - An item can be used if it's carried or lying in the room. There's no limit on what's carried, a hiding place holds one item, and ink, jam and the like never run out.
-- Dirty shoes mark the next two floors. New footprints replace old ones. A spill dirties the shoes of whoever makes it or walks in, and stays until it's mopped, rinsed, covered by another or danced into footprints.
+- Dirty shoes mark the next two floors. New footprints replace old ones. A spill dirties the shoes of whoever makes it or walks in, and stays until it's mopped, covered by another or danced into footprints.
 - The report traces footprints to the last thing that dirtied the shoes. A dance in a spill counts as that, so it explains its own footprints.
 - Standing in the pond or the bath wets the shoes. The fireplace gives soot, the begonias mud and the cake jam, and those last two are flattened. Running the bath floods the floor.
 - Ink, jam and the like leave a moustache on the portrait, and a spill if they're spread on anything else. The mop cleans floors, the portrait and the mirror, and the jug rinses the last two.

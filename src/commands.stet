@@ -99,6 +99,7 @@ pub fn parse(line: Str, house: House) -> Command {
     :finish if rest == ["day"] or rest == ["the", "day"] => return :finish
     :sleep | :finish | :quit if not rest.all(word => word == "please") =>
       fail refusal("That can't be taken back. If you mean it, just type {unicode.upper(first)}.")
+    :flood if rest.has("jug") => fail refusal("The jug never runs dry. For a flood, RUN BATH.")
     :put if rest.last() is some(last) and hours.parse(last) is some(time) =>
       return :act(set_clock(rest[..rest.size - 1], time, house))
     else => {}
@@ -293,8 +294,10 @@ fn action(verb: Verb, word: Str, found: Mentions, house: House) -> Action {
     (:draw, item, some(spot)) => :daub(item else pigment(house), spot)
     (:clean, none, _) if found.has_shoes => :wipe_feet
     (:clean, some(_), _) if found.has_shoes => fail refusal("Just WIPE FEET will do.")
-    (:clean, some(:jug), some(spot)) => :daub(:jug, spot)
-    (:clean | :use, some(:mop), spot) | (:clean, none, spot) => :clean(spot else house.here.floor)
+    (:clean, some(:jug), some(spot)) if house.trace(spot) is :moustache(_) | :writing(_, _) =>
+      :daub(:jug, spot)
+    (:clean | :use, some(:mop), spot) | (:clean, none | some(:jug), spot) =>
+      :clean(spot else house.here.floor)
     (:wind, _, some(:clock)) | (:use, some(:key), some(:clock)) => :wind_clock
     (:use, some(item), some(spot)) if spot.kind == :nook => :put(item, spot)
     (:use, some(item), some(spot)) => if item.stain is none {

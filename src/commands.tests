@@ -51,6 +51,13 @@ test "a line may say where in the room a thing is done" {
   expect in_room(:parlour, "stuff the hat up the chimney") == :act(:put(:hat, :fireplace))
 }
 
+test "water rinses a message off the mirror, and runs a bath" {
+  var house = House { here: :bathroom }
+  house.mark(:mirror, :writing("BOO", :jam))
+  expect parse("rinse the mirror with water", house) == :act(:daub(:jug, :mirror))
+  expect parse("fill the bath with water", house) == :act(:run_bath)
+}
+
 test "the only pigment at hand needn't be named" {
   expect in_room(:study, "deface the painting") == :act(:daub(:ink, :portrait))
   expect in_room(:kitchen, "write hello") fails Refusal { .. }
