@@ -242,3 +242,9 @@ test "no way of cleaning a detail, or of filling an item, makes a mess" {
     }
   }
 }
+
+test "the clock's own key stops it" {
+  expect outcome(:hall, "stop the clock with the key") is some(house)
+    and house.trace(:clock) == :stopped(9 * 60)
+  expect outcome(:hall, "put the hat on the clock at 3") is none
+}
