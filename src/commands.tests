@@ -248,3 +248,13 @@ test "the clock's own key stops it" {
     and house.trace(:clock) == :stopped(9 * 60)
   expect outcome(:hall, "put the hat on the clock at 3") is none
 }
+
+test "with any item, a line to stop the clock does so or is refused, and only the key sets it" {
+  item = each(Item.all)
+  if outcome(:hall, "stop the clock with the {item.name}") is some(house) {
+    expect house.trace(:clock) == :stopped(9 * 60)
+  }
+
+  expect (meaning(:hall, "set the clock with the {item.name} to 3") is not none) == (item == :key)
+  expect (meaning(:hall, "wind the clock with the {item.name}") is not none) == (item == :key)
+}
