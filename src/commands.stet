@@ -298,7 +298,7 @@ fn action(verb: Verb, word: Str, found: Mentions, house: House) -> Action {
       :daub(:jug, spot)
     (:clean | :use, some(:mop), spot) | (:clean, none | some(:jug), spot) =>
       :clean(spot else house.here.floor)
-    (:wind, _, some(:clock)) | (:use, some(:key), some(:clock)) => :wind_clock
+    (:wind, none | some(:key), some(:clock)) | (:use, some(:key), some(:clock)) => :wind_clock
     (:use, some(item), some(spot)) if spot.kind == :nook => :put(item, spot)
     (:use, some(item), some(spot)) => if item.stain is none {
       :hit(spot, item)
@@ -310,8 +310,8 @@ fn action(verb: Verb, word: Str, found: Mentions, house: House) -> Action {
     (:eat, some(_), _) => fail refusal("Not on duty. You might make an exception for cake.")
     (:feed, some(:cat), none | some(:cake)) => :feed_cat
     (:flood, none | some(:jug), none | some(:bath)) => :run_bath
-    (:stop, none, some(:clock)) => :stop_clock
-    (:stop, some(item), some(:clock)) => :hit(:clock, item)
+    (:stop, none | some(:key), some(:clock)) => :stop_clock
+    (:stop, some(item), some(:clock)) if item.is_hard => :hit(:clock, item)
     else => fail unclear(word)
   }
 }
@@ -323,7 +323,7 @@ fn unclear(word: Str) -> Refusal {
 fn set_clock(said: [Text], time: Int, house: House) -> Action {
   found = mentions(said, house.here)
   is_clock = if found.spot is some(spot) { spot == :clock } else { said.has("hands") }
-  if not is_clock { fail refusal("Set what?") }
+  if not is_clock or found.item() is not none | some(:key) { fail refusal("Set what?") }
   found.need_here(house)
   :set_clock(hours.dial_at(time))
 }
