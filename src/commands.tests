@@ -258,3 +258,8 @@ test "with any item, a line to stop the clock does so or is refused, and only th
   expect (meaning(:hall, "set the clock with the {item.name} to 3") is not none) == (item == :key)
   expect (meaning(:hall, "wind the clock with the {item.name}") is not none) == (item == :key)
 }
+
+test "a walk goes where it's meant to" {
+  expect in_room(:hall, "go east and south") fails Refusal { .. }
+  expect in_room(:hall, "go to the kitchen from the hall") == :act(:go(:kitchen))
+}
