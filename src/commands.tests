@@ -263,3 +263,19 @@ test "a walk goes where it's meant to" {
   expect in_room(:hall, "go east and south") fails Refusal { .. }
   expect in_room(:hall, "go to the kitchen from the hall") == :act(:go(:kitchen))
 }
+
+test "a line that names two places walks to one only if the other is the same, or is here" {
+  here = each(Room.all)
+  places: List<(Str, Room?)> = Room.all.map(room => (room.name, some(room)))
+    + [Direction.north, :south, :east, :west].map(way => (way.name, here.beyond(way)))
+    + [("upstairs", here.beyond(:up)), ("pond", some(Room.garden)), ("clock", some(Room.hall))]
+  for (first, one) in places {
+    for (second, other) in places {
+      line = "go {first} and {second}"
+      expect (line, meaning(here, line)) == (line, meaning(here, "go {second} and {first}"))
+      if meaning(here, line) is some(:act(:go(goal))) {
+        expect (line, [one, other].all(room => room == goal or room == here)) == (line, true)
+      }
+    }
+  }
+}
