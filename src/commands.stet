@@ -29,8 +29,8 @@ data Mentions {
   spot: Spot? = none,
   bearings: List<Bearing> = [],  // There's one for each noun, ending with the spot's.
   rooms: List<Room> = [],
-  way: Direction? = none,
-  points_away: Bool = false,  // The way isn't just a part of the verb, as it is in "pick up".
+  ways: List<Direction> = [],
+  points_away: Bool = false,  // Some way isn't just a part of the verb, as it is in "pick up".
   has_shoes: Bool = false,
   has_everything: Bool = false,
   has_trifle: Bool = false,
@@ -118,7 +118,7 @@ spec fn is_drawn_from(found: Mentions, said: [Text]) -> Bool {
       if says(said, :room(room)) { found.rooms.has(room) or found.spot == room.floor }
     })
     and every way: Direction {
-      if says(said, :way(way)) { found.way is not none }
+      if says(said, :way(way)) { not found.ways.is_empty() }
     }
 }
 
@@ -147,7 +147,7 @@ fn mentions(said: [Text], here: Room) -> Mentions {
       }
       :room(room) => found.rooms.push(room)
       :way(way) => {
-        found.way = way
+        found.ways.push(way)
         if word is not "up" | "down" { found.points_away = true }
       }
       :floor => {
@@ -182,9 +182,9 @@ fn interpret(verb: Verb, word: Str, found: Mentions, house: House) -> Command {
     verb is :examine | :look | :open
       and (every room in found.rooms { room == house.here })
       and if result is :examine(spot) {
-        found.spot == spot and (spot.kind != :floor or found.way is none)
+        found.spot == spot and (spot.kind != :floor or found.ways.is_empty())
       } else {
-        found.has_everything and found.spot is none and found.way is none
+        found.has_everything and found.spot is none and found.ways.is_empty()
       }
   }
 
@@ -211,14 +211,29 @@ fn interpret(verb: Verb, word: Str, found: Mentions, house: House) -> Command {
 }
 
 fn go(found: Mentions, here: Room) -> Command {
+  var goals = copy found.rooms
   if found.spot is some(spot) {
-    if spot.room != here { return :act(:go(spot.room)) }
-    fail refusal("The {spot.noun} is right here. You can EXAMINE it, or even STEP IN it.")
+    if spot.room == here {
+      fail refusal("The {spot.noun} is right here. You can EXAMINE it, or even STEP IN it.")
+    }
+
+    goals.push(spot.room)
   }
 
-  if found.rooms.last() is some(room) { return :act(:go(room)) }
-  way = found.way else fail refusal("Go where? Name a room or a direction.")
-  :act(:go(here.beyond(way) else fail refusal("There's no way {way.name} from here.")))
+  // In "go down to the garden", the way is only a manner of speaking.
+  if found.points_away or goals.is_empty() {
+    for way in found.ways {
+      goals.push(here.beyond(way) else fail refusal("There's no way {way.name} from here."))
+    }
+  }
+
+  if goals.is_empty() { fail refusal("Go where? Name a room or a direction.") }
+  goal = goals.first_where(room => room != here) else here
+  if goals.any(room => room != here and room != goal) {
+    fail refusal("One room at a time, please.")
+  }
+
+  :act(:go(goal))
 }
 
 // A clue can't be unseen, so a line that may be about another room is refused.
@@ -247,7 +262,7 @@ fn Mentions.need_rooms(self, house: House) {
 
 // "The floor upstairs" isn't this one, though "up the chimney" can only mean the fireplace.
 fn Mentions.need_no_way(self) {
-  if @way is not none {
+  if not @ways.is_empty() {
     fail refusal("For this room, just EXAMINE FLOOR or EXAMINE ALL. For another, GO there first.")
   }
 }

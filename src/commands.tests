@@ -15,6 +15,8 @@ test "ordinary phrasings are understood" {
   (line, deed): (Str, Action) = each(
     ("N", :go(:hall)),
     ("garden", :go(:garden)),
+    ("go down to the garden", :go(:garden)),
+    ("walk east to the pond", :go(:garden)),
     ("Pick up the jar of jam.", :pick_up(:jam)),
     ("put down the top hat", :drop(:hat)),
     ("smash vase with poker", :hit(:vase, :poker)),
