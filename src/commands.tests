@@ -281,3 +281,8 @@ test "a line that names two places walks to one only if the other is the same, o
     }
   }
 }
+
+test "the bathroom mirror isn't a part of the message" {
+  expect in_room(:bathroom, "write sorry on the bathroom mirror with jam")
+    == :act(:write("SORRY", :jam))
+}
