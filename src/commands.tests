@@ -1,3 +1,5 @@
+import ./house { Message }
+
 fn in_room(room: Room, line: Str) -> Command { parse(line, House { here: room }) }
 
 test "every action can be typed" (deed: Action, room: Room) {
@@ -285,4 +287,30 @@ test "a line that names two places walks to one only if the other is the same, o
 test "the bathroom mirror isn't a part of the message" {
   expect in_room(:bathroom, "write sorry on the bathroom mirror with jam")
     == :act(:write("SORRY", :jam))
+}
+
+test "a message is the same however its mirror and pigment are named, and in any order" {
+  message: Message = each("SORRY", "IT WAS THE DUCK", "MEET ME IN THE GARDEN", "THE CAT DID IT")
+  surface = each("on mirror", "onto the bathroom mirror", "on the mirror in the bathroom")
+  (tool, item): (Str, Item) = each(
+    ("in ink", :ink),
+    ("with my ink bottle", :ink),
+    ("with the stone jar of jam", :jam),
+    ("using a lump of coal", :coal),
+    ("with some flour", :flour),
+    ("with the flowerpot of mud", :flowerpot),
+  )
+
+  for line in [
+    "write {message} {surface} {tool}",
+    "write {message} {tool} {surface}",
+    "write {surface} {tool}: {message}",
+    "write {message} {tool}",
+  ] {
+    expect (line, meaning(:bathroom, line)) == (line, :act(:write(message, item)))
+  }
+
+  for other in ["on the bathroom floor", "on the ming vase", "on the mirror in the hall"] {
+    expect meaning(:bathroom, "write {message} {other} {tool}") is none
+  }
 }
