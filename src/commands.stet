@@ -354,34 +354,39 @@ fn pigment(house: House) -> Item {
 
 // The message is whatever is left of "write MESSAGE on the mirror with the jam".
 fn write(take said: List<Text>, house: House) -> Action {
-  tool = take_phrase(edit said, ["with", "in", "using"], noun => noun is :item(_))
-  surface = take_phrase(edit said, ["on", "onto"], noun => noun is :spot(_) | :floor)
-  if surface is not none | some(:spot(:mirror)) {
+  tool =
+    mentions(take_phrase(edit said, ["with", "in", "using"], noun => noun is :item(_)), house.here)
+  surface =
+    mentions(take_phrase(edit said, ["on", "onto"], noun => noun is :spot(_) | :floor), house.here)
+  if surface.spot is not none | some(:mirror) {
     fail refusal("Only the bathroom mirror takes writing.")
   }
 
+  tool.need_here(house)
+  surface.need_here(house)
   if said.is_empty() {
     fail refusal("Write what? Try WRITE HELLO ON MIRROR WITH JAM.")
   }
 
-  :write(
-    unicode.upper(said.join(" ")),
-    if tool is some(:item(item)) { item } else { pigment(house) },
-  )
+  :write(unicode.upper(said.join(" ")), tool.item() else pigment(house))
 }
 
-// Removes the last phrase such as "with the jam" from the words, and returns its noun.
-fn take_phrase(edit said: List<Text>, prepositions: [Str], is_wanted: fn(Noun) -> Bool) -> Noun? {
+// Removes the last phrase such as "with the jar of jam" from the words, and returns it.
+fn take_phrase(
+  edit said: List<Text>,
+  prepositions: [Str],
+  is_wanted: fn(Noun) -> Bool,
+) -> List<Text> {
   for start in reverse 0..said.size {
     if not prepositions.has(said[start]) { continue }
-    at = if said.get(start + 1) == "the" { start + 2 } else { start + 1 }
-    if said.get(at) is some(word) and vocabulary.noun(word) is some(noun) and is_wanted(noun) {
-      said.remove_range(start, at + 1)
-      return noun
+    if vocabulary.leading_name(said[start + 1..]) is some((noun, size)) and is_wanted(noun) {
+      phrase = copy said[start..start + 1 + size]
+      said.remove_range(start, start + 1 + size)
+      return phrase
     }
   }
 
-  none
+  []
 }
 
 fn wait(said: [Text], now: Time) -> Action {

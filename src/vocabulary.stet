@@ -101,6 +101,26 @@ pub fn leading_verb(said: [Text]) -> (Verb, Int)? {
   none
 }
 
+// Returns the thing whose name the words begin with, such as "the bathroom mirror" or "my flowerpot
+// of mud", and how many of them it takes up.
+pub fn leading_name(said: [Text]) -> (Noun, Int)? {
+  at = try said.find_where(word => not is_modifier(word))
+  head = try noun(said[at])
+  tail_size = match said[at + 1..] {
+    ["of", word, ..] if noun(word) == head => 2
+    ["bottle" | "jar" | "sack" | "bag", ..] => 1
+    ["in", word, ..] if noun(word) is some(:room(_)) => 2
+    ["in", "the", word, ..] if noun(word) is some(:room(_)) => 3
+    else => 0
+  }
+
+  (head, at + 1 + tail_size)
+}
+
+fn is_modifier(word: Str) -> Bool {
+  is_among(word, fillers) or noun(word) is some(:room(_) | :trifle)
+}
+
 pub fn noun(word: Str) -> Noun? {
   if Item.from_name(word) is some(item) { return :item(item) }
   if Spot.from_name(word) is some(spot) { return :spot(spot) }
