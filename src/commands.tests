@@ -79,6 +79,8 @@ test "a line that's only half understood is refused" {
     "finish the cake",
     "write boo on the floor with jam",
     "wait until 10pm",
+    "wait 1.5",
+    "wait for 2:30",
     "wait 9223372036854775807 hours",
     "wait 99999999999999999999999",
     "set jam to 3",
