@@ -49,3 +49,17 @@ test "every time of the day reads back as it's written" {
   expect parse(text(time)) == time
   expect time_shown(dial_at(time)) == time
 }
+
+test "only what a clock could say is read as a time" {
+  for hour in 0..=25 {
+    for minutes in ["5", "05", "50", "59", "60", "005"] {
+      for half in ["", "am", "pm"] {
+        word = "{hour}:{minutes}{half}"
+        is_time = hour < (if half == "am" { 13 } else { 24 }) and minutes is "05" | "50" | "59"
+        read_back = parse(word).map(time => dial_text(dial_at(time)))
+        expected = if is_time { "{(hour + 11) % 12 + 1}:{minutes}" } else { "" }
+        expect (word, read_back else "") == (word, expected)
+      }
+    }
+  }
+}
