@@ -396,7 +396,7 @@ fn wait(said: [Text], now: Time) -> Action {
     ["until" | "till" | "til", word, "oclock"] => wait_until(word)
     ["until" | "till" | "til", word, half] if half == "am" or half == "pm" =>
       wait_until(word + half)
-    [word] if word.has(':') => wait_until(word)
+    [word] if word.has(':') and not said.has("for") => wait_until(word)
     [count] | [count, "minute" | "minutes" | "min" | "mins"] => wait_for(count, 1, now)
     [count, "hour" | "hours"] => wait_for(count, 60, now)
     else => fail unclear_wait()

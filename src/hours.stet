@@ -32,8 +32,9 @@ pub fn parse(word: Str) -> Int? {
   digits = word.strip_suffix("am") else word.strip_suffix("pm") else word
   (hour_digits, minute_digits) = digits.cut(':')
   hour = try hour_digits.parse_digits(10)
+  if minute_digits is some(given) and given.size != 2 { return none }
   minute = try (minute_digits else "0").parse_digits(10)
-  if hour > 23 or minute > 59 { return none }
+  if hour > 23 or minute > 59 or (hour > 12 and word.ends_with("am")) { return none }
   is_after_noon =
     word.ends_with("pm") or (not word.ends_with("am") and (1 <= hour <= 8 or hour >= 12))
   hour % 12 * 60 + minute + if is_after_noon { half_day } else { 0 }
