@@ -35,3 +35,11 @@ test "cases differ" {
   for number in 1..=100 { evenings.push_unique(generate(number).evening()) }
   expect evenings.size == 100
 }
+
+fn has_footprints(evening: House) -> Bool {
+  Spot.all.any(spot => evening.trace(spot) is :footprints(_))
+}
+
+test "a case whose trail is covered up still has footprints" {
+  expect has_footprints(generate(8981).evening())
+}
