@@ -8,6 +8,7 @@ test "every case can be played, has its incident, and leaves plenty to find" {
     changed = Spot.all.filter(spot => evening.is_disturbed(spot))
     expect changed.has(case.incident.spot)
     expect changed.size >= 4
+    expect (number, has_footprints(evening)) == (number, true)
   }
 }
 
