@@ -41,7 +41,6 @@ pub fn generate(number: Number) -> Case {
   var rng = random.new(u64(number))
   incident = Incident.all[rng.below(Incident.all.size)]
 
-  // Every case has footprints, since the game is named after them.
   var errands: List<Errand> = [:incident, :trail]
   pool: List<Errand> = [
     :trail,
@@ -60,6 +59,12 @@ pub fn generate(number: Number) -> Case {
 
   var culprit = Culprit { day: Day.new(), rng, incident }
   for errand in errands { culprit.run(errand) }
+
+  // Every case has footprints, since the game is named after them, and a spill may cover the first.
+  while not Spot.all.any(spot => culprit.day.house().trace(spot) is :footprints(_)) {
+    culprit.leave_trail()
+  }
+
   Case { number, incident, script: culprit.day.actions() }
 }
 
