@@ -240,3 +240,37 @@ test "a hint about a floor comes after any other" {
   ])
   expect for_tomorrow(notes, House {}).starts_with("Still to come true: The window is smashed.\n")
 }
+
+// Does what the hint says about the cat, if it says anything, and returns whether it did.
+fn Day.see_to_cat(edit self, hint: Str) -> Bool {
+  if hint.contains("UNDO until there's time to TAKE him") { return @undo() }
+  :loose(room) = @house().place_of(:cat) else return false
+  if not hint.contains("TAKE him") { return false }
+  @errand(room, "take the cat")
+  true
+}
+
+// Plays a day by asking for one hint after another, and taking the first way that each offers.
+fn paradoxes_after_hints(notes: Notebook) -> List<Spot> {
+  var lived = Day.new()
+  for _ in 0..100 {
+    hint = for_tomorrow(notes, lived.house())
+    if lived.see_to_cat(hint) { continue }
+    spot = notes.paradoxes(lived.house())
+        .first_where(spot => hint.contains(prose.trace(spot, notes.foreseen.trace(spot))))
+      else break
+    wanted = notes.foreseen.trace(spot)
+    lived.follow(ways(notes, lived.house(), spot)[0], spot, wanted) catch _ {
+      // A line may only be refused because the cat has just done the job.
+      expect lived.is_cats_work(spot) and lived.house().trace(spot) == wanted
+    }
+  }
+
+  lived.finish()
+  notes.paradoxes(lived.house())
+}
+
+test "the hints say how to keep the cat from the cake" {
+  notes = notes_on(cases.generate(each(4, 8)).evening(), Spot.all)
+  expect paradoxes_after_hints(notes) == []
+}
