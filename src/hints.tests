@@ -274,3 +274,28 @@ test "the hints say how to keep the cat from the cake" {
   notes = notes_on(cases.generate(each(4, 8)).evening(), Spot.all)
   expect paradoxes_after_hints(notes) == []
 }
+
+test "every case is solved by following its hints, with everything examined" {
+  set_time_limit(240s)
+  for number in 1..=cases.count {
+    notes = notes_on(cases.generate(number).evening(), Spot.all)
+    expect (number, paradoxes_after_hints(notes)) == (number, [])
+  }
+}
+
+test "a case is solved by following its hints, whatever was examined" (
+  number: cases.Number,
+  examined: List<Spot>,
+) {
+  expect paradoxes_after_hints(notes_on(cases.generate(number).evening(), examined)) == []
+}
+
+test "wherever the cat and I are, and however late, the hints keep him from every clue" {
+  var lived = Day.new()
+  lived.errand(each(Room.all), "drop the cat", "cat")
+  lived.errand(each(Room.all), "wait until 11:{each(39..60)}")
+  notes = notes_on(House {}, Spot.all)
+  while lived.see_to_cat(for_tomorrow(notes, lived.house())) {}
+  lived.finish()
+  expect notes.paradoxes(lived.house()) == []
+}
