@@ -21,7 +21,11 @@ pub fn for_today(notes: Notebook) -> Text {
 pub fn for_tomorrow(notes: Notebook, house: House) -> Text {
   // Floors come last, since running other errands tends to tread on them.
   unmet = notes.paradoxes(house).sorted_by(spot => spot.kind == :floor)
-  spot = unmet.first() else return all_clear(house)
+  spot = unmet.first() else {
+    warning = cat_warning(notes, house) else return all_clear(house)
+    return "Every clue holds for now.\n{warning}"
+  }
+
   advice = ways(notes, house, spot).map(way => wording(house, way)).join(" Or ")
   "Still to come true: {prose.trace(spot, notes.foreseen.trace(spot))}\n{advice}{warnings(notes, house)}"
 }
@@ -29,17 +33,27 @@ pub fn for_tomorrow(notes: Notebook, house: House) -> Text {
 // Noon or six o'clock may come while the advice is being followed.
 fn warnings(notes: Notebook, house: House) -> Text {
   var text = ""
-  if notes.clues.first_where(spot => is_at_risk(notes, house, spot)) is some(spot) {
-    text.add(
-      "\nMind the cat, who's loose in the {spot.room.name}, and will get at the {spot.noun} at noon."
-    )
-  }
-
+  if cat_warning(notes, house) is some(warning) { text.add("\n{warning}") }
   if house.now > hours.evening - most_actions * day.minutes_per_action {
     text.add("\nIt's getting late. If there isn't time before six, UNDO your way back.")
   }
 
   text
+}
+
+fn cat_warning(notes: Notebook, house: House) -> Text? {
+  spot = try notes.clues.first_where(spot => is_at_risk(notes, house, spot))
+  remedy = if arrival_in(house, spot.room) < hours.noon {
+    "TAKE him before then."
+  } else {
+    "UNDO until there's time to TAKE him."
+  }
+
+  "Mind the cat, who's loose in the {spot.room.name}, and will get at the {spot.noun} at noon. {remedy}"
+}
+
+fn arrival_in(house: House, room: Room) -> Int {
+  house.now + house.here.route_to(room).size * day.minutes_per_action
 }
 
 fn is_at_risk(notes: Notebook, house: House, spot: Spot) -> Bool {
@@ -155,7 +169,7 @@ fn ways_to_tread(notes: Notebook, house: House, goal: Room, stain: Stain) -> Lis
 
 fn ways_to_stop(house: House, dial: Dial) -> List<Way> {
   time = hours.time_shown(dial) else return [:set_clock]
-  arrival = house.now + house.here.route_to(:hall).size * day.minutes_per_action
+  arrival = arrival_in(house, :hall)
   then = if time < hours.noon { house } else { left_to_cat(house) }
   if arrival > time or time == hours.evening or then.trace(:clock) != :plain { return [:set_clock] }
   [if arrival == time { :stop_on_arrival } else { :wait_and_stop }, :set_clock]

@@ -226,10 +226,10 @@ test advice {
   :clock, :stopped(10 * 60), "stop clock"                => "SET it with the key, which is cheating."
   :clock, :stopped(6 * 60), ""                           => "SET it with the key, which is cheating."
   :clock, :plain, "stop clock"                           => "WIND it, with the key."
-  :clock, :plain, "stop clock, s, take cat, n, drop cat" => "WIND it, with the key.\nMind the cat, who's loose in the hall, and will get at the clock at noon."
+  :clock, :plain, "stop clock, s, take cat, n, drop cat" => "WIND it, with the key.\nMind the cat, who's loose in the hall, and will get at the clock at noon. TAKE him before then."
   :clock, :stopped(0), "s, take cat, n, drop cat"        => "SET it with the key, which is cheating. Or leave it to the cat, who's loose there."
-  :clock, :stopped(60), "s, take cat, n, drop cat"       => "SET it with the key, which is cheating.\nMind the cat, who's loose in the hall, and will get at the clock at noon."
-  :mirror, :writing("BOO", :ink), "s, take cat, n, u, drop cat" => "WRITE those very words on it. The ink is in the study.\nMind the cat, who's loose in the bathroom, and will get at the mirror at noon."
+  :clock, :stopped(60), "s, take cat, n, drop cat"       => "SET it with the key, which is cheating.\nMind the cat, who's loose in the hall, and will get at the clock at noon. TAKE him before then."
+  :mirror, :writing("BOO", :ink), "s, take cat, n, u, drop cat" => "WRITE those very words on it. The ink is in the study.\nMind the cat, who's loose in the bathroom, and will get at the mirror at noon. TAKE him before then."
   :vase, :ruined, "wait until 5:55"                      => "KICK it. Or THROW something hard at it.\nIt's getting late. If there isn't time before six, UNDO your way back."
 }
 
