@@ -32,6 +32,6 @@
 - What's smashed, flattened or eaten can't be mended. `undo` takes back the second day's actions one at a time, with no penalty, until the report is given.
 - The clock can be stopped by hand or by a blow. With the key, it can be set to any time or started again.
 - At noon the cat damages one thing in the room where he's loose, even if the day was finished earlier: he stops the clock, breaks the window, vase or mirror, nibbles the cake, or flattens the begonias. He does nothing if he's carried or put away.
-- A hint is about one unmet clue, with floors last. It warns if the cat is set to spoil any clue, and after 5:15 that time may run out. Following it may undo another clue that can be made again, such as a clean floor.
+- A hint is about one unmet clue, with floors last. If the cat is set to spoil any clue, it says to take him, or to undo until there's time to. After 5:10 it warns that time may run out. Following it may undo another clue that can be made again, such as a clean floor.
 - The rank depends only on the number of paradoxes, and on how many of the case's traces were examined. Three paradoxes or more is a disgrace, and one or two bring a fine. With none, finding every trace makes a Chief Inspector, at least half an Inspector, fewer a Constable, and finding none earns a rebuke.
 - `quit`, or the end of the input, ends the game with no report and exit code 0. Nothing is saved. A wrong option or unreadable input exits with 2.

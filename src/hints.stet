@@ -7,8 +7,9 @@ import ./manor { Item, Room, Spot, Stain }
 import ./notebook { Notebook }
 import ./prose
 
-// No way takes more than this: three rooms to an item, taking it, three back, spilling and dancing.
-const most_actions = 9
+// No way takes more than this: three rooms to an item, taking it, three back, spilling, dancing and
+// wiping.
+const most_actions = 10
 
 pub fn for_today(notes: Notebook) -> Text {
   if not Spot.all.any(spot => notes.shimmers(spot)) {
@@ -187,8 +188,9 @@ fn wording(house: House, way: Way) -> Text {
     :eat => "EAT some."
     :put(item) => "PUT it there. {whereabouts(house, item)}"
     :throw_in(_) => "THROW it there."
-    :dance => "DANCE in what's spilt there."
-    :spill_and_dance(stain) => "SPILL some there, and DANCE in it. {supply(house, stain)}"
+    :dance => "DANCE in what's spilt there, and WIPE your FEET."
+    :spill_and_dance(stain) =>
+      "SPILL some there, DANCE in it, and WIPE your FEET. {supply(house, stain)}"
     :walk_from(source) => "STEP IN the {source.noun}, and then walk straight in or DANCE there."
     :spill(stain) =>
       "SPILL it there, and then WIPE your FEET if you don't want a trail. {supply(house, stain)}"

@@ -52,10 +52,14 @@ fn Day.follow(edit self, way: Way, spot: Spot, wanted: Trace) {
     :eat => @errand(room, "eat the {noun}")
     :put(item) => @errand(room, "put the {item.name} in the {noun}", item.name)
     :throw_in(item) => @errand(room, "throw the {item.name} at the {noun}", item.name)
-    :dance => @errand(room, "dance")
+    :dance => {
+      @errand(room, "dance")
+      @type_in("wipe my feet")
+    }
     :spill_and_dance(stain) => {
       @errand(room, "spill some {stain.name}", stain.name)
       @type_in("dance")
+      @type_in("wipe my feet")
     }
     :walk_from(source) => {
       @errand(source.room, "step in the {source.noun}")
@@ -137,7 +141,7 @@ fn Day.is_cats_work(self, spot: Spot) -> Bool {
   @cause_of(spot) is some(at) and @diary[at].action is none
 }
 
-test "the longest errand can be run without a warning until a quarter past five" {
+test "the longest errand can be run without a warning until ten past five" {
   notes = notes_on(
     day.replay([
       :go(:bathroom),
@@ -152,9 +156,9 @@ test "the longest errand can be run without a warning until a quarter past five"
   )
   var lived = Day.new()
   lived.walk_to(:garden)
-  lived.act(:wait_until(each(17 * 60 + 15, 17 * 60 + 16, 17 * 60 + 20)))
+  lived.act(:wait_until(each(17 * 60 + 10, 17 * 60 + 11, 17 * 60 + 15)))
   expect warnings(notes, lived.house()).contains("getting late")
-    == (lived.house().now > 17 * 60 + 15)
+    == (lived.house().now > 17 * 60 + 10)
   expect_it_works(notes, lived, :garden_path, :spill_and_dance(:water))
 }
 
@@ -212,9 +216,9 @@ test advice {
   :pond, :holding(:ruby), ""                             => "First OPEN the safe, with the key or the poker."
   :pond, :holding(:hat), ""                              => "PUT it there. The hat is in the hall. Or THROW it there."
   :pond, :holding(:cat), ""                              => "PUT it there. The cat is in the kitchen."
-  :hall_floor, :footprints(:water), ""                   => "SPILL some there, and DANCE in it. The jug is in the bathroom. Or STEP IN the pond, and then walk straight in or DANCE there. Or STEP IN the bath, and then walk straight in or DANCE there."
-  :study_floor, :footprints(:mud), ""                    => "SPILL some there, and DANCE in it. The flowerpot is in the garden."
-  :study_floor, :footprints(:ink), "w, spill ink"        => "DANCE in what's spilt there."
+  :hall_floor, :footprints(:water), ""                   => "SPILL some there, DANCE in it, and WIPE your FEET. The jug is in the bathroom. Or STEP IN the pond, and then walk straight in or DANCE there. Or STEP IN the bath, and then walk straight in or DANCE there."
+  :study_floor, :footprints(:mud), ""                    => "SPILL some there, DANCE in it, and WIPE your FEET. The flowerpot is in the garden."
+  :study_floor, :footprints(:ink), "w, spill ink"        => "DANCE in what's spilt there, and WIPE your FEET."
   :study_floor, :footprints(:jam), "w, spill ink"        => "First MOP up what's spilt there. The mop is in the bathroom."
   :study_floor, :spill(:soot), ""                        => "SPILL it there, and then WIPE your FEET if you don't want a trail. The coal is in the parlour."
   :study_floor, :plain, "w, spill ink"                   => "MOP it. The mop is in the bathroom."
