@@ -130,7 +130,7 @@ test "naming what the floor is next to never turns a command on that thing" {
   spot = each(Spot.all.filter(spot => spot.kind != :floor))
   for verb in verbs_with_objects {
     for object in ["the floor", "the footprints", "the ink on the ground", "the hat at the floor"] {
-      for near in ["under", "underneath", "around", "at", "and"] {
+      for near in ["under", "underneath", "around", "at", "and", "from", "out of"] {
         short = "{verb.phrases.cut('|').0} {object}"
         long = "{short} {near} the {spot.noun}"
         intended = meaning(spot.room, short)
