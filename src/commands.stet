@@ -125,6 +125,7 @@ spec fn is_drawn_from(found: Mentions, said: [Text]) -> Bool {
 fn mentions(said: [Text], here: Room) -> Mentions {
   claim if succeeds { is_drawn_from(result, said) }
 
+  has_off = said.has("off")
   var found = Mentions {}, has_floor = false, bearing = Bearing.near
   for at, word in said {
     invariant is_drawn_from(found, said[..at])
@@ -137,8 +138,8 @@ fn mentions(said: [Text], here: Room) -> Mentions {
     match noun {
       :item(item) => found.items.push_unique(item)
       :spot(spot) => {
-        // "The mess on the mirror" is one detail, but "the floor under the mirror" names two.
-        is_beside_floor = has_floor and spot.kind != :floor and bearing is not :on | :off
+        // A mess on or off the mirror is one detail, but "the floor under the mirror" names two.
+        is_beside_floor = has_floor and spot.kind != :floor and bearing != :on and not has_off
         if is_beside_floor or (found.spot is some(other) and other != spot) {
           fail refusal("One thing at a time, please.")
         }

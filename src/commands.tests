@@ -32,6 +32,7 @@ test "ordinary phrasings are understood" {
     ("dance around the cake", :dance),
     ("spill flour", :daub(:flour, :kitchen_floor)),
     ("mop up the footprints", :clean(:kitchen_floor)),
+    ("wipe the mess off the portrait", :clean(:portrait)),
     ("use key on safe", :unlock_safe(:key)),
     ("stop the clock with the gnome", :hit(:clock, :gnome)),
     ("draw a moustache in soot", :daub(:coal, :portrait)),
