@@ -140,6 +140,8 @@ pub fn Day.cause_of(self, spot: Spot) -> Int? {
 
 // Returns the position of the event that most recently dirtied the shoes, up to and including `at`.
 pub fn Day.soiling_before(self, at: Int) -> Int? {
+  require 0 <= at < @diary.size
+
   claim if result is some(soiling) {
     0 <= soiling <= at
       and @diary[soiling].dirtied_shoes()
