@@ -3,7 +3,10 @@
 ## Open questions
 - **Does seeing that nothing happened count as a clue?** SPEC.md doesn't say. Here it does: a vase that was examined and found whole has to be whole at the end of the day.
 - **When does a clue have to be true?** Here, at six in the evening, when the day ends. A trace that was made and then wiped away doesn't count, and a mess that was cleaned up in time does no harm.
-- **Is a trace "covered up" by another that's just like it?** Here it isn't. If wet footprints are trodden over with wet footprints, the floor hasn't changed, so the report tells of the first.
+- **Is a trace "covered up" by another that's just like it?** Here it isn't. If wet footprints are trodden over with wet footprints, the floor hasn't changed, so the report tells of the first. It could tell of the last instead.
+- **Should word order count?** Here it mostly doesn't: in a line with an item and a fitting, the item is used on the fitting. So "throw the cake at the jam" and "knock the jam off the cake" both squash the cake with the jam, until they're undone. They could be refused instead, along with some lines that work now.
+- **Where does a message end?** Here it's all that's left once the mirror and the pigment are taken out, so "write sorry on the wall" writes SORRY ON THE WALL. Quotation marks could set it apart instead.
+- **Should "look down at the floor" make a clue?** Here it's refused, since "down" could mean downstairs, and a clue can't be unseen.
 
 ## Rules that must always hold
 1. Every case can be solved. Its clues come from a day that I could really play, by typing ordinary commands.
@@ -21,6 +24,9 @@
 - On the first day, a shimmer marks each unexamined detail that the case changes. Neither the shimmer nor the opening telegram binds anything.
 - The first day has no time limit, and the detective can go straight to any room, but can't touch anything or unsee a clue. Examining on the second day binds nothing.
 - A line that would make a clue is refused if it names another room, or gives a direction along with a floor or "all", as in "examine the floor upstairs". "The path" is always the garden's.
+- A line that names the floor and then a fitting near it, as in "the footprints around the pond", is refused. A mess that's on a fitting means that fitting.
+- An action is refused if it's aimed at another room or in a direction, and a walk if it names two places to go. Stamping on a fitting is stepping in it, and stepping around one is refused.
+- `sleep`, `finish` and `quit` can't be taken back, so they're refused if the line speaks of anything else, as in "quit the hall".
 - The second day runs from 9:00 to 6:00. An action happens at the time shown and takes five minutes. Looking, notes and hints take none, and walking is one room at a time.
 - An item can be used if it's carried or lying in the room. There's no limit on what's carried, a hiding place holds one item, and ink, jam and the like never run out.
 - Dirty shoes mark the next two floors. New footprints replace old ones. A spill dirties the shoes of whoever makes it or walks in, and stays until it's mopped, covered by another or danced into footprints.

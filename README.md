@@ -45,7 +45,9 @@ rules.
   removes a clue or changes what it demands.
 - A typed line makes a clue only if it has a verb for examining, names that detail (or says "floor"
   or "all", with no direction), and names no other room. Splitting a line into words, and what each
-  word means, are only tested.
+  word means, are only tested. So is which detail is meant when a line names two.
+- A line is taken for `sleep`, `finish` or `quit` only if no word follows its verb but "please" and
+  those of "the day", "to bed" and "to sleep".
 - The paradoxes are exactly the clues that the house doesn't bear out. So an unexamined detail is
   never one, and two days that agree on the examined details have the same paradoxes.
 - The event that's picked to explain a clue did change that detail to how it ended up, and nothing
@@ -73,7 +75,8 @@ rules.
   events that the model blames. Only some of the actions' stories have their wording checked.
 - On three thousand random days, each piece of advice in a hint works when it's typed in, and ruins
   no other clue for good, unless the cat or the hour gets in the way and the hint warned of that.
-  Nothing checks that following one hint after another solves a whole case.
+- With everything examined, every case is solved by following one hint after another from nine
+  o'clock, seeing to the cat first and taking the first way that's offered.
 - Two traces are described in the same words only if they count as the same.
 - How a line is understood as an action, the shimmer, and the exit codes.
 
