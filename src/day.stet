@@ -12,6 +12,12 @@ pub data Event { time: Time, story: Text, house: House, action: Action? = none }
 
 fn Event.dirtied_shoes(self) -> Bool { @house.soles is some(soles) and soles.since == @time }
 
+// The earliest time at which a camera sees this. An action that's only just beginning doesn't show,
+// but the cat strikes in an instant.
+fn Event.shows_from(self) -> Int {
+  if @action is none { @time } else { @time + 1 }
+}
+
 pub type Day { pub readonly diary: List<Event> } where diary.size > 0
   claim every event in @diary { is_settled(event.house) }
   claim @diary[0].house.soles is none
@@ -111,6 +117,17 @@ pub fn Day.undo(edit self) -> Bool {
   @diary.truncate(last)
   true
 }
+
+// Returns the position in the diary of the last event that a camera sees at this time.
+fn Day.last_seen(self, time: Time) -> Int {
+  (@diary.find_where(event => event.shows_from() > time) else @diary.size) - 1
+}
+
+// Returns the house as a camera sees it at this time. Its `now` may be later, in a long action.
+pub fn Day.house_at(self, time: Time) -> read House { @diary[@last_seen(time)].house }
+
+// Returns as much of the day as a camera has seen by this time.
+pub fn Day.until(self, time: Time) -> Day { Day { diary: copy @diary[..@last_seen(time) + 1] } }
 
 // Plays a whole day, and fails if any of the actions is refused.
 pub fn replay(script: [Action]) -> Day {

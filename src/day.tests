@@ -107,6 +107,22 @@ test "the cause is the event that lasted" {
   expect day.cause_of(:vase) is none
 }
 
+test "a camera sees an action begun before its time, and not one begun at it" {
+  day = lived([:wait_until(10 * 60), :stop_clock, :wind_clock])
+  expect day.house_at(hours.morning) == House {}
+  expect day.house_at(10 * 60).trace(:clock) == :plain
+  expect day.house_at(each(10 * 60 + 1, 10 * 60 + 5)).trace(:clock) == :stopped(10 * 60)
+  expect day.house_at(10 * 60 + 6).trace(:clock) == :plain
+  expect day.until(10 * 60 + 5) == lived([:wait_until(10 * 60), :stop_clock])
+}
+
+test "a camera sees the cat's mischief only from noon, even when one wait passes both" {
+  day = lived([:wait_until(each(12 * 60, 13 * 60)), :go(:kitchen)])
+  expect day.house_at(11 * 60 + 59).trace(:cake) == :plain
+  expect day.house_at(12 * 60).trace(:cake) == :nibbled and day.house_at(12 * 60).here == :hall
+  expect day.until(11 * 60 + 59).cause_of(:cake) is none
+}
+
 test "a day is just its actions, whatever was refused or undone" (moves: List<Action?>) {
   var day = Day.new()
   for move in moves {
