@@ -4,6 +4,7 @@ import ./actions { Action }
 import ./day { Day }
 import ./house { House, Message }
 import ./manor { Item, Room, Spot }
+import ./photos { Photo }
 
 // There are few enough cases for the tests to solve every one.
 pub const count = 9999
@@ -26,6 +27,24 @@ pub fn Case.evening(self) -> House {
   }
 
   lived.house()
+}
+
+// The photographs are taken a quarter, a half and three quarters of the way through the script.
+pub fn Case.photos(self) -> List<Photo> {
+  var lived = Day.new(), taken = List<Photo>(), played = 0
+  for number in 1..=photos.count {
+    while played < number * @script.size / (photos.count + 1) {
+      lived.act(@script[played]) catch refusal {
+        panic("a case's script was refused: {refusal.reason}")
+      }
+
+      played += 1
+    }
+
+    taken.push(Photo { number, scene: lived.house() })
+  }
+
+  taken
 }
 
 type Errand = incident | trail | spill | hide | smash | doodle | scrawl | stop_clock | move_cat

@@ -27,6 +27,24 @@ test "every case's clues are what the rulebook makes of its day" {
   }
 }
 
+test "every case's photographs are what the rulebook makes of each quarter of its day" {
+  set_time_limit(120s)
+  for number in 1..=count {
+    case = generate(number)
+    (taken, lines) = (case.photos(), case.script.size)
+    expect taken.map(photo => photo.number) == [1, 2, 3]
+    expect 9 * 60 < taken[0].time() < taken[1].time() < taken[2].time() < 18 * 60
+    var model = Model {}
+    for at, action in case.script {
+      if [lines / 4, lines / 2, 3 * lines / 4].find(at) is some(which) {
+        model.expect_like(taken[which].scene)
+      }
+
+      model.act(action)
+    }
+  }
+}
+
 test "a case's number is all that decides it" (number: Number) {
   expect generate(number) == generate(number)
 }

@@ -80,7 +80,7 @@ fn Game.obey(edit self, command: Command) -> Text {
     :examine(spot) => @examine([spot])
     :examine_all => @examine(@house().here.spots())
     :examine_item(item) => screens.item(@house(), item)
-    :inventory => screens.inventory(@house())
+    :inventory => prose.inventory(@house())
     :notes => if @phase is :today(_) {
       screens.clues_today(@notes)
     } else {

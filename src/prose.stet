@@ -1,6 +1,6 @@
 // How the house is put into words.
 import ./hours
-import ./house { Trace }
+import ./house { House, Trace }
 import ./manor { Item, Place, Room, Spot }
 
 // Says all that a trace holds and no more, so two traces look alike just when they count alike.
@@ -70,6 +70,15 @@ pub fn whereabouts(which: Item, place: Place) -> Text {
     :inside(nook) => "The {which.name} is {nook.preposition} the {nook.noun}."
   }
 }
+
+pub fn inventory(house: House) -> Text {
+  carried = house.items_at(:carried)
+  load = if carried.is_empty() { "nothing but your notebook" } else { names(carried) }
+  shoes = house.soles?.stain.adjective else "clean"
+  "You're carrying {load}. Your shoes are {shoes}."
+}
+
+pub fn names(items: [Item]) -> Text { listing(items.map(item => item.name)) }
 
 // Joins names as in "the key, the hat and the cat".
 pub fn listing(names: [Str]) -> Text {

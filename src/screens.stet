@@ -73,21 +73,12 @@ pub fn surroundings(house: House) -> Text {
   exits =
     Direction.all.filter_map(way => house.here.beyond(way).map(next => "{next.name} ({way.name})"))
   loose = house.items_at(:loose(house.here))
-  things = if loose.is_empty() { "" } else { "Lying about just now: {names(loose)}.\n" }
+  things = if loose.is_empty() { "" } else { "Lying about just now: {prose.names(loose)}.\n" }
   "{things}Exits: {exits.join(", ")}."
 }
 
-fn names(items: [Item]) -> Text { prose.listing(items.map(item => item.name)) }
-
 pub fn item(house: House, which: Item) -> Text {
   "{prose.item(which)}\nJust now: {prose.whereabouts(which, house.place_of(which))}"
-}
-
-pub fn inventory(house: House) -> Text {
-  carried = house.items_at(:carried)
-  load = if carried.is_empty() { "nothing but your notebook" } else { names(carried) }
-  shoes = house.soles?.stain.adjective else "clean"
-  "You're carrying {load}. Your shoes are {shoes}."
 }
 
 const no_clues = "Your notebook is empty, so tomorrow is entirely free."

@@ -1,0 +1,53 @@
+// Photographs of moments in tomorrow, and the judging of a day against them.
+import ./day { Day }
+import ./hours { Time }
+import ./house { House }
+import ./manor { Room }
+import ./prose
+
+pub const count = 3
+pub type Number = Int where 1 <= it <= count
+
+// `scene` is the whole house at that moment, though only the detective and one room are in view.
+pub data Photo { number: Number, scene: House }
+
+pub type Outcome = due | right | failed
+
+pub fn Photo.time(self) -> Time { @scene.now }
+
+pub fn Photo.room(self) -> Room { @scene.here }
+
+pub fn Photo.is_true_of(self, house: House) -> Bool {
+  house.here == @room()
+    and house.items_at(:carried) == @scene.items_at(:carried)
+    and house.soles?.stain == @scene.soles?.stain
+    and @room().spots().all(spot => house.trace(spot) == @scene.trace(spot))
+}
+
+// This is worked out from the diary each time, so an action that's taken back leaves nothing
+// behind.
+pub fn Photo.outcome(self, lived: Day) -> Outcome {
+  if lived.house().now < @time() { return :due }
+  if @is_true_of(lived.house_at(@time())) { :right } else { :failed }
+}
+
+pub fn Photo.caption(self) -> Text {
+  "Photograph {@number} shows you in the {@room().name} at {hours.text(@time())}."
+}
+
+pub fn Photo.sentences(self) -> List<Text> { describe(@scene, @room()) }
+
+// Returns each sentence that isn't true of the house, with the one that's true instead.
+pub fn Photo.differences(self, house: House) -> List<(Text, Text)> {
+  var pairs = List<(Text, Text)>()
+  actual = describe(house, @room())
+  for at, shown in @sentences() {
+    if shown != actual[at] { pairs.push((shown, actual[at])) }
+  }
+
+  pairs
+}
+
+fn describe(house: House, room: Room) -> List<Text> {
+  [prose.inventory(house)] + room.spots().map(spot => prose.trace(spot, house.trace(spot)))
+}
