@@ -5,6 +5,7 @@ import ./day
 import ./hours { Time }
 import ./house { House }
 import ./manor { Direction, Item, Room, Spot }
+import ./photos
 import ./vocabulary { Bearing, Noun, Verb }
 
 pub type Command =
@@ -13,6 +14,7 @@ pub type Command =
   | examine(Spot)
   | examine_all
   | examine_item(Item)
+  | examine_photo(photos.Number)
   | inventory
   | notes
   | map
@@ -93,6 +95,8 @@ pub fn parse(line: Str, house: House) -> Command {
 
   rest = said[size..]
   match verb {
+    :examine | :look | :open if rest.any(word => vocabulary.is_photo(word)) =>
+      return :examine_photo(photo_number(line, said[1..]))
     :write => return :act(write(rest, house))
     :wait => return :act(wait(rest, house.now))
     :go if rest == ["to", "bed"] or rest == ["to", "sleep"] => return :sleep
@@ -107,6 +111,22 @@ pub fn parse(line: Str, house: House) -> Command {
 
   interpret(verb, first, mentions(rest, house.here), house)
 }
+
+// A photograph can't be sealed again, so the words have to name just one, and nothing else.
+fn photo_number(line: Str, said: [Text]) -> photos.Number {
+  [noun, digit] = said.filter(word => not vocabulary.is_photo_filler(word)) else fail which_photo()
+
+  // The words have lost their punctuation, and with it any minus sign.
+  if not vocabulary.is_photo(noun) or line.contains(" -{digit}") { fail which_photo() }
+  match digit {
+    "1" => 1
+    "2" => 2
+    "3" => 3
+    else => fail which_photo()
+  }
+}
+
+fn which_photo() -> Refusal { refusal("Which photograph: 1, 2 or 3?") }
 
 // Nothing is made up, and no room or direction is overlooked.
 spec fn is_drawn_from(found: Mentions, said: [Text]) -> Bool {

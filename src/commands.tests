@@ -317,3 +317,50 @@ test "a message is the same however its mirror and pigment are named, and in any
     expect meaning(:bathroom, "write {message} {other} {tool}") is none
   }
 }
+
+test "a photograph is named by its number, in any room" {
+  (room, number) = (each(Room.all), each(1, 2, 3))
+  for start in ["EXAMINE PHOTO", "x photograph", "look at the photo", "open sealed photo number"] {
+    expect in_room(room, "{start} {number}") == :examine_photo(photos.Number(number))
+  }
+}
+
+test "a photograph with no number, a wrong one, several, or anything else is refused" {
+  rest = each(
+    "",
+    "0",
+    "4",
+    "12",
+    "-1",
+    "1.5",
+    "99999999999999999999",
+    "1 2",
+    "1 and 2",
+    "2, 2",
+    "1 photo 1",
+    "1 and the clock",
+    "1 key",
+    "1 all",
+    "1 floor",
+    "1 in the study",
+    "1 and the room",
+    "1 xyzzy",
+  )
+
+  expect in_room(:hall, "x photo {rest}") fails Refusal { reason: "Which photograph: 1, 2 or 3?" }
+}
+
+test "a photograph is refused after anything else to examine, too" {
+  line =
+    each("x clock and photo 1", "x all photo 1", "look all photo 1", "x 2 photo 1", "x 1 photo")
+  expect in_room(:hall, line) fails Refusal { .. }
+}
+
+test "only examining knows of photographs" {
+  expect in_room(:study, "write photo 1") == :act(:write("PHOTO 1", :ink))
+  expect in_room(:study, "take photo 1") fails Refusal {
+    reason: "I don't know the word \"photo\".",
+  }
+
+  expect in_room(:study, "x picture") == :examine(:portrait)
+}

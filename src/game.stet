@@ -8,16 +8,18 @@ import ./hours
 import ./house { House }
 import ./manor { Room, Spot }
 import ./notebook { Notebook }
+import ./photos { Photo }
 import ./prose
 import ./report
 import ./screens
 
 type Phase = today(Room) | tomorrow(Day) | closed
 
-pub type Game { notes: Notebook, phase: Phase }
+// `envelope` has all of the case's photographs, in order, whether or not they've been opened.
+pub type Game { notes: Notebook, envelope: List<Photo>, phase: Phase }
 
 pub fn Game.new(case: Case) -> Game {
-  Game { notes: Notebook.new(case.evening()), phase: :today(:hall) }
+  Game { notes: Notebook.new(case.evening()), envelope: case.photos(), phase: :today(:hall) }
 }
 
 pub fn Game.is_over(self) -> Bool { @phase is :closed }
@@ -80,6 +82,7 @@ fn Game.obey(edit self, command: Command) -> Text {
     :examine(spot) => @examine([spot])
     :examine_all => @examine(@house().here.spots())
     :examine_item(item) => screens.item(@house(), item)
+    :examine_photo(number) => @examine_photo(@envelope[number - 1])
     :inventory => prose.inventory(@house())
     :notes => if @phase is :today(_) {
       screens.clues_today(@notes)
@@ -116,6 +119,16 @@ fn Game.examine(edit self, spots: [Spot]) -> Text {
   var text = ""
   for spot in spots { text.add("{prose.trace(spot, @notes.examine(spot))}\n") }
   "{text}* Noted, and now it has to come true. ({@notes.clues.size.with_noun("clue", "clues")})"
+}
+
+fn Game.examine_photo(edit self, photo: Photo) -> Text {
+  if @phase is not :today(_) {
+    if not @notes.photos.has(photo) { fail refusal("That photograph stays sealed.") }
+    return screens.photo(photo)
+  }
+
+  @notes.open(photo)
+  "{screens.photo(photo)}\n* Noted, and now it has to come true."
 }
 
 fn Game.act(edit self, action: Action) -> Text {

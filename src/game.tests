@@ -269,3 +269,40 @@ test "my hands and my bag aren't details of the house" {
   line = each("examine my hands", "look at everything in my bag", "look all around")
   expect vase_case().clues_from(:hall, line) == []
 }
+
+// Its photographs show the parlour at 9:40, the study at 10:20 and the hall at 11:15.
+fn ming_case() -> Game { Game.new(cases.generate(12)) }
+
+const first_photo = """
+  Photograph 1 shows you in the parlour at 9:40.
+    - You're carrying the mop. Your shoes are clean.
+    - The parlour floor is clean.
+    - The vase is smashed.
+    - There is nothing in the piano.
+    - There is nothing in the fireplace.
+  """
+
+test "the opening gives the photographs' times, and HELP the command" {
+  expect screens.opening(cases.generate(12)).contains("taken tomorrow at 9:40, 10:20 and 11:15.")
+  expect screens.help.contains("EXAMINE PHOTO")
+}
+
+test "opening a photograph binds it, and makes no clue of its details" {
+  var game = ming_case()
+  expect game.respond("x photo 1") == "{first_photo}\n* Noted, and now it has to come true."
+  expect game.respond("notes") == first_photo and game.notes.clues.is_empty()
+  expect game.respond("east").contains("shimmers about the parlour floor and the vase.")
+}
+
+test "the notes end with each opened photograph once, in order" {
+  var game = ming_case()
+  text = game.type_in(["x photo 3", "x photo 1", "x all", "x photo 1", "notes"])
+  expect game.notes.photos.map(photo => photo.number) == [1, 3]
+  expect text.contains("under the doormat.\n{first_photo}\nPhotograph 3 shows")
+}
+
+test "tomorrow I can look again at an opened photograph, but the rest stay sealed" {
+  var game = ming_case()
+  expect game.type_in(["x photo 1", "sleep", "x photo 1"]) == first_photo
+  expect game.respond("x photo 2") fails Refusal { reason: "That photograph stays sealed." }
+}

@@ -1,9 +1,16 @@
-// The details that the detective has examined, and the judging of a day against them.
+// The details and photographs that the detective has examined, and the judging of a day against
+// them.
 import ./house { House, Trace }
 import ./manor { Spot }
+import ./photos { Photo }
 
-// `foreseen` is the house as the case says tomorrow leaves it.
-pub type Notebook { pub readonly foreseen: House, pub readonly clues: List<Spot> = [] }
+// `foreseen` is the house as the case says tomorrow leaves it. A sealed photograph isn't kept here,
+// so nothing that judges a day can see one.
+pub type Notebook {
+  pub readonly foreseen: House,
+  pub readonly clues: List<Spot> = [],
+  pub readonly photos: List<Photo> = [],
+}
 
 pub fn Notebook.new(take foreseen: House) -> Notebook {
   claim result.clues.is_empty() and identical(result.foreseen, old foreseen)
@@ -20,6 +27,11 @@ pub fn Notebook.examine(edit self, spot: Spot) -> Trace {
 
   @clues.push_unique(spot)
   @foreseen.trace(spot)
+}
+
+pub fn Notebook.open(edit self, photo: Photo) {
+  @photos.push_unique(photo)
+  @photos.sort_by(opened => opened.number)
 }
 
 // Returns true if tomorrow changes the spot, and the detective hasn't yet seen how.

@@ -80,6 +80,8 @@ pub fn inventory(house: House) -> Text {
 
 pub fn names(items: [Item]) -> Text { listing(items.map(item => item.name)) }
 
+pub fn bullets(sentences: [Text]) -> Text { sentences.map(sentence => "\n  - {sentence}").join("") }
+
 // Joins names as in "the key, the hat and the cat".
 pub fn listing(names: [Str]) -> Text {
   var text = ""

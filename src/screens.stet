@@ -6,9 +6,11 @@ import ./hours
 import ./house { House }
 import ./manor { Direction, Item, Room, Spot }
 import ./notebook { Notebook }
+import ./photos { Photo }
 import ./prose
 
 pub fn opening(case: Case) -> Text {
+  times = case.photos().map(sealed => hours.text(sealed.time()))
   """
     TOMORROW'S FOOTPRINTS
     Case {case.number}: {case.incident.title}
@@ -16,6 +18,8 @@ pub fn opening(case: Case) -> Text {
     The telegram said SOMETHING DREADFUL WILL HAVE HAPPENED TO THE {unicode.upper(case.incident.spot.noun)} STOP COME YESTERDAY. So here you are at Foregone Manor, a day early, and the evidence has got here first.
 
     Whatever you EXAMINE today has to be true at six tomorrow evening, even if it's only that a thing is unharmed. Whatever you don't examine is free. When you've seen as much as you dare, SLEEP. (HELP lists the commands.)
+
+    Three sealed photographs came with the telegram, taken tomorrow at {times[0]}, {times[1]} and {times[2]}. EXAMINE PHOTO 1, 2 or 3, and that moment has to come true as well.
     """
 }
 
@@ -33,6 +37,7 @@ pub const help = """
     GO TO KITCHEN, or NORTH, SOUTH, EAST, WEST, UP, DOWN
     MAP, NOTES, INVENTORY, HINT, HELP, QUIT
   Today
+    EXAMINE PHOTO 1, 2 or 3 opens a photograph, which then has to come true
     SLEEP ends the investigation
   Tomorrow, for example
     TAKE KEY, DROP KEY, PUT HAT ON STATUE, OPEN SAFE
@@ -81,11 +86,18 @@ pub fn item(house: House, which: Item) -> Text {
   "{prose.item(which)}\nJust now: {prose.whereabouts(which, house.place_of(which))}"
 }
 
+pub fn photo(which: Photo) -> Text { which.caption() + prose.bullets(which.sentences()) }
+
 const no_clues = "Your notebook is empty, so tomorrow is entirely free."
 
 pub fn clues_today(notes: Notebook) -> Text {
-  if notes.clues.is_empty() { return no_clues }
-  "At six tomorrow evening:{bullets(notes, notes.clues)}"
+  var lists = List<Text>()
+  if not notes.clues.is_empty() {
+    lists.push("At six tomorrow evening:{bullets(notes, notes.clues)}")
+  }
+
+  lists.append(notes.photos.map(opened => photo(opened)))
+  if lists.is_empty() { no_clues } else { lists.join("\n") }
 }
 
 // What's left to do comes last, where it's nearest to the prompt.
@@ -106,7 +118,7 @@ pub fn clues_tomorrow(notes: Notebook, house: House) -> Text {
 }
 
 fn bullets(notes: Notebook, spots: [Spot]) -> Text {
-  spots.map(spot => "\n  - {prose.trace(spot, notes.foreseen.trace(spot))}").join("")
+  prose.bullets(spots.map(spot => prose.trace(spot, notes.foreseen.trace(spot))))
 }
 
 // Remarks on the clues that an action has made true, or spoiled.

@@ -68,6 +68,14 @@ fn is_among(word: Str, phrases: Str) -> Bool { phrases.split('|').has(word) }
 
 pub fn is_filler(word: Str) -> Bool { is_among(word, fillers) or bearing(word) is not none }
 
+// A photograph isn't a Noun, since it can only be examined.
+pub fn is_photo(word: Str) -> Bool { word is "photo" | "photograph" }
+
+// Other fillers, such as "room" and "song", could be something else to examine.
+pub fn is_photo_filler(word: Str) -> Bool {
+  word is "at" | "the" | "my" | "sealed" | "number" | "please"
+}
+
 // Splits a line into words in lower case, without punctuation. A time keeps its colon.
 pub fn words(line: Str) -> List<Text> {
   chars = unicode.lower(line).char_list()
