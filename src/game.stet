@@ -84,11 +84,7 @@ fn Game.obey(edit self, command: Command) -> Text {
     :examine_item(item) => screens.item(@house(), item)
     :examine_photo(number) => @examine_photo(@envelope[number - 1])
     :inventory => prose.inventory(@house())
-    :notes => if @phase is :today(_) {
-      screens.clues_today(@notes)
-    } else {
-      screens.clues_tomorrow(@notes, @house())
-    }
+    :notes => @read_notes()
     :map => screens.map
     :help => screens.help
     :hint => if @phase is :today(_) {
@@ -104,6 +100,11 @@ fn Game.obey(edit self, command: Command) -> Text {
       "You leave tomorrow to fend for itself."
     }
   }
+}
+
+fn Game.read_notes(self) -> Text {
+  :tomorrow(lived) = @phase else return screens.clues_today(@notes)
+  screens.clues_tomorrow(@notes, lived)
 }
 
 fn refusal(reason: Str) -> Refusal { Refusal { reason } }
@@ -149,7 +150,7 @@ fn live(edit lived: Day, notes: Notebook, action: Action) -> Text {
   lived.act(action)
   var text = lived.diary[known..].map(event => event.story).join("\n")
   if action is :go(_) { text.add("\n{screens.surroundings(lived.house())}") }
-  text + screens.progress(notes, before, lived.house())
+  text + screens.progress(notes, before, lived)
 }
 
 fn Game.undo(edit self) -> Text {
@@ -161,7 +162,7 @@ fn Game.undo(edit self) -> Text {
 fn Game.sleep(edit self) -> Text {
   if @phase is not :today(_) { fail refusal("Not on duty. To let the day run out, FINISH.") }
   @phase = :tomorrow(Day.new())
-  "{screens.dawn}\n\n{screens.clues_tomorrow(@notes, @house())}\n\n{@look()}"
+  "{screens.dawn}\n\n{@read_notes()}\n\n{@look()}"
 }
 
 fn Game.finish(edit self) -> Text {

@@ -306,3 +306,37 @@ test "tomorrow I can look again at an opened photograph, but the rest stay seale
   expect game.type_in(["x photo 1", "sleep", "x photo 1"]) == first_photo
   expect game.respond("x photo 2") fails Refusal { reason: "That photograph stays sealed." }
 }
+
+// In case 12, this leaves just the vase for the first photograph, at 9:20.
+const fetch_mop: List<Str> = ["up", "take mop", "down", "east"]
+
+test "the action that reaches a photograph's time says how it came out, and undo makes it due again" {
+  var game = ming_case()
+  dawn = game.type_in(["x photo 1", "sleep"])
+  expect dawn.contains("evening.\n\n{first_photo}\n\nHALL") and not dawn.contains("free")
+  _ = game.type_in(fetch_mop)
+  expect game.respond("wait until 9:40")
+    .ends_with("9:40.\n* Click. Photograph 1 didn't come out as you saw it.")
+  expect not game.respond("sing").contains("*")
+  expect game.respond("notes") == "Photograph 1 didn't come out as you saw it."
+  expect game.type_in(["undo", "undo", "notes"]) == first_photo
+  expect game.type_in(["wait until 9:38", "sing"])
+    .contains("* Click. Photograph 1 came out just as you saw it.\n* Every clue holds")
+  expect game.type_in(["drop mop", "notes"]) == "Photograph 1 came out just as you saw it."
+}
+
+test "one wait can pass several photographs, and only opened ones click" {
+  var game = ming_case()
+  expect game.type_in(["x photo 3", "x photo 1", "sleep", "wait until 11:30"]) == """
+    You stand about, looking shrewd, until 11:30.
+    * Click. Photograph 1 didn't come out as you saw it.
+    * Click. Photograph 3 didn't come out as you saw it.
+    """
+}
+
+test "every clue isn't said to hold while a photograph is due, or has failed" {
+  var game = ming_case()
+  _ = game.type_in(["east", "x vase", "x photo 1", "sleep", "east"])
+  _ = game.respond(each("look", "wait until 10:00"))
+  expect game.respond("sing").ends_with("* Just as you saw it: the vase.")
+}

@@ -35,6 +35,15 @@ pub fn Photo.caption(self) -> Text {
   "Photograph {@number} shows you in the {@room().name} at {hours.text(@time())}."
 }
 
+// Says how it came out, once its time has come.
+pub fn Photo.news(self, lived: Day) -> Text? {
+  match @outcome(lived) {
+    :due => none
+    :right => "Photograph {@number} came out just as you saw it."
+    :failed => "Photograph {@number} didn't come out as you saw it."
+  }
+}
+
 pub fn Photo.sentences(self) -> List<Text> { describe(@scene, @room()) }
 
 // Returns each sentence that isn't true of the house, with the one that's true instead.

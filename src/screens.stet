@@ -1,6 +1,7 @@
 // What the game says when it isn't telling of an action.
 import unicode
 import ./cases { Case }
+import ./day { Day }
 import ./hints
 import ./hours
 import ./house { House }
@@ -101,9 +102,8 @@ pub fn clues_today(notes: Notebook) -> Text {
 }
 
 // What's left to do comes last, where it's nearest to the prompt.
-pub fn clues_tomorrow(notes: Notebook, house: House) -> Text {
-  if notes.clues.is_empty() { return no_clues }
-  unmet = notes.paradoxes(house)
+pub fn clues_tomorrow(notes: Notebook, lived: Day) -> Text {
+  unmet = notes.paradoxes(lived.house())
   met = notes.clues.filter(spot => not unmet.has(spot))
   var lists = List<Text>()
   if not met.is_empty() {
@@ -114,15 +114,18 @@ pub fn clues_tomorrow(notes: Notebook, house: House) -> Text {
     lists.push("Has to come true by six:{bullets(notes, unmet)}")
   }
 
-  lists.join("\n")
+  lists.append(notes.photos.map(opened => opened.news(lived) else photo(opened)))
+  if lists.is_empty() { no_clues } else { lists.join("\n") }
 }
 
 fn bullets(notes: Notebook, spots: [Spot]) -> Text {
   prose.bullets(spots.map(spot => prose.trace(spot, notes.foreseen.trace(spot))))
 }
 
-// Remarks on the clues that an action has made true, or spoiled.
-pub fn progress(notes: Notebook, before: House, after: House) -> Text {
+// Remarks on the clues that an action has made true, or spoiled, and on the photographs whose time
+// it has reached.
+pub fn progress(notes: Notebook, before: House, lived: Day) -> Text {
+  after = lived.house()
   (were, are) = (notes.paradoxes(before), notes.paradoxes(after))
   var text = ""
   for spot in notes.clues {
@@ -132,9 +135,14 @@ pub fn progress(notes: Notebook, before: House, after: House) -> Text {
     }
   }
 
-  if are.is_empty() and not were.is_empty() and after.now < hours.evening {
-    text.add("\n* {hints.all_clear(after)}")
+  were_due = notes.photos.filter(opened => before.now < opened.time())
+  for opened in were_due {
+    if opened.news(lived) is some(news) { text.add("\n* Click. {news}") }
   }
+
+  was_unmet = not were.is_empty() or not were_due.is_empty()
+  is_met = are.is_empty() and notes.photos.all(opened => opened.outcome(lived) == :right)
+  if was_unmet and is_met and after.now < hours.evening { text.add("\n* {hints.all_clear(after)}") }
 
   text
 }
