@@ -1,7 +1,7 @@
 # Notes
 
 ## Open questions
-- **What should a hint advise about the cat while a photograph is due?** Fetching him takes time, and carrying him spoils most photographs, so "TAKE him before then" could break rule 8. Here it's said only if he can still be reached after the last photograph that's due. Otherwise the warning says that taking him may spoil one.
+- **What should a hint advise about the cat while a photograph is due?** Fetching him takes time, and carrying him spoils most photographs, so "TAKE him before then" could break rule 8. Here it's said only if he can still be reached after the last photograph that's due, and the hint adds that it should be left until then. Otherwise the warning says that taking him may spoil one.
 - **Should the first day's hint speak of an opened photograph?** Here it doesn't, since nothing can be made true yet.
 
 ## Rules that must always hold

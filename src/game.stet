@@ -87,10 +87,10 @@ fn Game.obey(edit self, command: Command) -> Text {
     :notes => @read_notes()
     :map => screens.map
     :help => screens.help
-    :hint => if @phase is :today(_) {
-      hints.for_today(@notes)
+    :hint => if @phase is :tomorrow(lived) {
+      hints.for_tomorrow(@notes, lived)
     } else {
-      hints.for_tomorrow(@notes, @house())
+      hints.for_today(@notes)
     }
     :undo => @undo()
     :sleep => @sleep()

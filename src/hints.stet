@@ -1,10 +1,11 @@
 // Advice on bringing a clue about. It draws on the notebook alone, and never on the case's own day.
 import ./actions
-import ./day
+import ./day { Day }
 import ./hours { Dial }
 import ./house { House, fresh_floors }
 import ./manor { Item, Room, Spot, Stain }
 import ./notebook { Notebook }
+import ./photos { Photo }
 import ./prose
 
 // No way takes more than this: three rooms to an item, taking it, three back, spilling, dancing and
@@ -19,7 +20,28 @@ pub fn for_today(notes: Notebook) -> Text {
   "EXAMINE what shimmers, in each room. The more of tomorrow's traces you find, the better your report, and the busier your day."
 }
 
-pub fn for_tomorrow(notes: Notebook, house: House) -> Text {
+pub fn for_tomorrow(notes: Notebook, lived: Day) -> Text {
+  for photo in notes.photos {
+    if photo.outcome(lived) == :failed and photo.news(lived) is some(news) {
+      return "{news} UNDO your way back."
+    }
+  }
+
+  house = lived.house()
+  next = notes.photos_due(house).first() else return for_clues(notes, house)
+  warning = cat_warning(notes, house) else return for_photo(next, house)
+  "{for_photo(next, house)}\n{warning}"
+}
+
+fn for_photo(photo: Photo, house: House) -> Text {
+  due =
+    "Photograph {photo.number} is due at {hours.text(photo.time())}, in the {photo.room().name}."
+  untrue = photo.differences(house).map(((shown, _)) => shown)
+  if untrue.is_empty() { return "{due} The rest of it is true for now." }
+  "{due} Still to come true:{prose.bullets(untrue)}"
+}
+
+fn for_clues(notes: Notebook, house: House) -> Text {
   // Floors come last, since running other errands tends to tread on them.
   unmet = notes.paradoxes(house).sorted_by(spot => spot.kind == :floor)
   spot = unmet.first() else {
@@ -43,22 +65,32 @@ fn warnings(notes: Notebook, house: House) -> Text {
 }
 
 fn cat_warning(notes: Notebook, house: House) -> Text? {
-  spot = try notes.clues.first_where(spot => is_at_risk(notes, house, spot))
-  remedy = if arrival_in(house, spot.room) < hours.noon {
-    "TAKE him before then."
-  } else {
-    "UNDO until there's time to TAKE him."
+  var at_risk = notes.clues.filter(spot => is_at_risk(notes.foreseen, house, spot))
+  for photo in notes.photos.filter(photo => photo.time() >= hours.noon) {
+    at_risk.append(photo.room().spots().filter(spot => is_at_risk(photo.scene, house, spot)))
   }
 
-  "Mind the cat, who's loose in the {spot.room.name}, and will get at the {spot.noun} at noon. {remedy}"
+  spot = try at_risk.first()
+  "Mind the cat, who's loose in the {spot.room.name}, and will get at the {spot.noun} at noon. {cat_remedy(notes, house, spot.room)}"
+}
+
+// Fetching or carrying the cat can spoil a photograph, so that's only advised for after the last.
+fn cat_remedy(notes: Notebook, house: House, room: Room) -> Text {
+  if arrival_in(house, room) >= hours.noon { return "UNDO until there's time to TAKE him." }
+  last = notes.photos_due(house).last() else return "TAKE him before then."
+  if arrival_in(last.scene, room) >= hours.noon {
+    return "Taking him would stop that, but may spoil a photograph."
+  }
+
+  "TAKE him before then. Leave that until photograph {last.number} has come out."
 }
 
 fn arrival_in(house: House, room: Room) -> Int {
   house.now + house.here.route_to(room).size * day.minutes_per_action
 }
 
-fn is_at_risk(notes: Notebook, house: House, spot: Spot) -> Bool {
-  wanted = notes.foreseen.trace(spot)
+fn is_at_risk(foreseen: House, house: House, spot: Spot) -> Bool {
+  wanted = foreseen.trace(spot)
 
   // A stopped clock is safe from him only until it's wound.
   if spot == :clock and wanted == :plain { return prowling_ground(house) == :hall }

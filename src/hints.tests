@@ -166,7 +166,7 @@ test "when the hint says to finish, finishing leaves no paradox" (seed: u64) {
   var rng = random.new(seed), lived = Day.new()
   helpers.potter(edit rng, edit lived, rng.below(80))
   notes = notes_on(lived.house(), Spot.all)
-  hint = for_tomorrow(notes, lived.house())
+  hint = for_tomorrow(notes, lived)
   lived.finish()
   expect hint.starts_with("Every clue holds")
   if hint.contains("FINISH") { expect notes.paradoxes(lived.house()).is_empty() }
@@ -186,7 +186,7 @@ test "on any day, every hint can be followed" (seed: u64) { _ = follow_every_hin
 
 // Returns the advice about one clue, after some lines have been typed.
 fn advice(spot: Spot, wanted: Trace, lines: Str) -> Text {
-  var foreseen = House {}, lived = Day.new()
+  var foreseen = House {}
   foreseen.move(:ruby, :carried)
   if wanted is :holding(item) {
     foreseen.move(item, :inside(spot))
@@ -194,11 +194,7 @@ fn advice(spot: Spot, wanted: Trace, lines: Str) -> Text {
     foreseen.mark(spot, wanted)
   }
 
-  for line in lines.split(',').filter(line => not line.is_empty()) {
-    lived.type_in(line) catch refusal { panic("{refusal.reason}") }
-  }
-
-  hint = for_tomorrow(notes_on(foreseen, [spot]), lived.house())
+  hint = for_tomorrow(notes_on(foreseen, [spot]), day_after(lines))
   hint.trim_prefix("Still to come true: {prose.trace(spot, wanted)}\n")
 }
 
@@ -242,7 +238,7 @@ test "a hint about a floor comes after any other" {
     :study_floor,
     :window,
   ])
-  expect for_tomorrow(notes, House {}).starts_with("Still to come true: The window is smashed.\n")
+  expect for_tomorrow(notes, Day.new()).starts_with("Still to come true: The window is smashed.\n")
 }
 
 // Does what the hint says about the cat, if it says anything, and returns whether it did.
@@ -258,7 +254,7 @@ fn Day.see_to_cat(edit self, hint: Str) -> Bool {
 fn paradoxes_after_hints(notes: Notebook) -> List<Spot> {
   var lived = Day.new()
   for _ in 0..100 {
-    hint = for_tomorrow(notes, lived.house())
+    hint = for_tomorrow(notes, lived)
     if lived.see_to_cat(hint) { continue }
     spot = notes.paradoxes(lived.house())
         .first_where(spot => hint.contains(prose.trace(spot, notes.foreseen.trace(spot))))
@@ -299,7 +295,75 @@ test "wherever the cat and I are, and however late, the hints keep him from ever
   lived.errand(each(Room.all), "drop the cat", "cat")
   lived.errand(each(Room.all), "wait until 11:{each(39..60)}")
   notes = notes_on(House {}, Spot.all)
-  while lived.see_to_cat(for_tomorrow(notes, lived.house())) {}
+  while lived.see_to_cat(for_tomorrow(notes, lived)) {}
   lived.finish()
   expect notes.paradoxes(lived.house()) == []
+}
+
+fn day_after(lines: Str) -> Day {
+  var lived = Day.new()
+  for line in lines.split(',').filter(line => not line.is_empty()) {
+    lived.type_in(line) catch refusal { panic("{refusal.reason}") }
+  }
+
+  lived
+}
+
+// Returns the hint when the first two photographs of case 12 are open.
+fn photo_advice(lines: Str) -> Text {
+  case = cases.generate(12)
+  var notes = notes_on(case.evening(), [:portrait])
+  for photo in case.photos()[..2] { notes.open(photo) }
+  for_tomorrow(notes, day_after(lines))
+}
+
+test photo_advice {
+  ""                                 => "Photograph 1 is due at 9:40, in the parlour. Still to come true:\n  - You're carrying the mop. Your shoes are clean.\n  - The vase is smashed."
+  "u, take mop, d, e, sing, w"       => "Photograph 1 is due at 9:40, in the parlour. The rest of it is true for now."
+  "u, take mop, d, e, sing, wait 15, drop mop" => "Photograph 2 is due at 10:20, in the study. Still to come true:\n  - You're carrying the mop. Your shoes are clean."
+  "wait until 9:40"                  => "Photograph 1 didn't come out as you saw it. UNDO your way back."
+  "wait until 5:55"                  => "Photograph 1 didn't come out as you saw it. UNDO your way back."
+  "u, take mop, d, e, sing, wait 60" => "Photograph 2 didn't come out as you saw it. UNDO your way back."
+  "u, take mop, d, e, sing, wait 15, w, w, wait 30" => "Still to come true: The portrait has a moustache of soot.\nDRAW on it, or THROW and hope. The coal is in the parlour."
+}
+
+// Returns what the hint says of the cat, given a photograph of the end of one day, and another day.
+// The only clue there can be is that the cake is untouched.
+fn cat_advice(has_clue: Bool, foretold: Str, lines: Str) -> Text {
+  var notes = notes_on(House {}, if has_clue { [:cake] } else { [] })
+  notes.open(Photo { number: 3, scene: day_after(foretold).house() })
+  hint = for_tomorrow(notes, day_after(lines))
+  hint.cut_text("\nMind the cat, who's loose in the kitchen, and will get at the cake at noon. ").1
+    else ""
+}
+
+test cat_advice {
+  true, "wait until 11:50", ""                                      => "TAKE him before then. Leave that until photograph 3 has come out."
+  true, "wait until 11:55", ""                                      => "Taking him would stop that, but may spoil a photograph."
+  true, "wait until 11:50", "wait until 11:50"                      => "TAKE him before then."
+  true, "wait until 1:00", "wait until 11:55"                       => "UNDO until there's time to TAKE him."
+  false, "s, put cat in teapot, wait until noon", ""                => "Taking him would stop that, but may spoil a photograph."
+  false, "s, put cat in teapot, wait until 11:59", ""               => ""
+  false, "s, put cat in teapot, wait until 1:00", "s, take cat"     => ""
+  false, "s, put cat in teapot, wait until 1:00", "wait until noon" => ""
+  false, "s, put cat in teapot, n, wait until 1:00", ""             => ""
+  false, "s, wait until noon", ""                                   => ""
+}
+
+test "wherever and whenever a photograph is due, the advice to take the cat never costs it" {
+  var foretold = Day.new(), notes = notes_on(House {}, Spot.all)
+  foretold.errand(each(Room.all), "drop the cat", "cat")
+  foretold.walk_to(each(Room.all))
+  var lived = copy foretold
+  wait = "wait until 11:{each(39..60)}"
+  foretold.type_in(wait)
+  photo = Photo { number: 1, scene: foretold.house() }
+  notes.open(photo)
+  hint = for_tomorrow(notes, lived)
+  expect hint.contains("Mind the cat")
+  if not hint.contains("TAKE") { return }
+  if hint.contains("until photograph 1 has come out") { lived.type_in(wait) }
+  expect lived.see_to_cat(hint)
+  lived.finish()
+  expect photo.outcome(lived) == :right and notes.paradoxes(lived.house()) == []
 }

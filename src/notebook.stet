@@ -34,6 +34,11 @@ pub fn Notebook.open(edit self, photo: Photo) {
   @photos.sort_by(opened => opened.number)
 }
 
+// Returns the opened photographs whose time is still to come, in order.
+pub fn Notebook.photos_due(self, house: House) -> List<Photo> {
+  @photos.filter(photo => house.now < photo.time())
+}
+
 // Returns true if tomorrow changes the spot, and the detective hasn't yet seen how.
 pub fn Notebook.shimmers(self, spot: Spot) -> Bool {
   @foreseen.is_disturbed(spot) and not @clues.has(spot)

@@ -135,7 +135,7 @@ pub fn progress(notes: Notebook, before: House, lived: Day) -> Text {
     }
   }
 
-  were_due = notes.photos.filter(opened => before.now < opened.time())
+  were_due = notes.photos_due(before)
   for opened in were_due {
     if opened.news(lived) is some(news) { text.add("\n* Click. {news}") }
   }
