@@ -21,10 +21,8 @@ pub fn for_today(notes: Notebook) -> Text {
 }
 
 pub fn for_tomorrow(notes: Notebook, lived: Day) -> Text {
-  for photo in notes.photos {
-    if photo.outcome(lived) == :failed and photo.news(lived) is some(news) {
-      return "{news} UNDO your way back."
-    }
+  if notes.failed_photos(lived).first() is some(failed) and failed.news(lived) is some(news) {
+    return "{news} UNDO your way back."
   }
 
   house = lived.house()

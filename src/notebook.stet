@@ -1,5 +1,6 @@
 // The details and photographs that the detective has examined, and the judging of a day against
 // them.
+import ./day { Day }
 import ./house { House, Trace }
 import ./manor { Spot }
 import ./photos { Photo }
@@ -51,6 +52,11 @@ pub fn Notebook.paradoxes(self, house: House) -> List<Spot> {
   }
 
   @clues.filter(spot => house.trace(spot) != @foreseen.trace(spot))
+}
+
+// Each of these is one more paradox.
+pub fn Notebook.failed_photos(self, lived: Day) -> List<Photo> {
+  @photos.filter(photo => photo.outcome(lived) == :failed)
 }
 
 // Two days that agree on what was examined are judged alike, whatever else became of the house.

@@ -4,6 +4,7 @@ import ./hours
 import ./house { House }
 import ./manor { Spot }
 import ./notebook { Notebook }
+import ./photos { Photo }
 import ./prose
 
 pub fn closing(notes: Notebook, lived: Day) -> Text {
@@ -12,6 +13,8 @@ pub fn closing(notes: Notebook, lived: Day) -> Text {
   kept = notes.clues.filter(spot => not paradoxes.has(spot))
   caused = kept.filter(spot => lived.cause_of(spot) is not none)
   unseen = Spot.all.filter(spot => not notes.clues.has(spot) and house.is_disturbed(spot))
+  failed = notes.failed_photos(lived)
+  right = notes.photos.filter(photo => photo.outcome(lived) == :right)
 
   [
     section(
@@ -22,9 +25,14 @@ pub fn closing(notes: Notebook, lived: Day) -> Text {
       "True because you left well alone",
       kept.filter(spot => not caused.has(spot)).map(spot => state(house, spot)),
     ),
-    section("Paradoxes", paradoxes.map(spot => contradicted(notes, lived, spot))),
+    section("The photographs, explained", right.map(photo => photo_explained(lived, photo))),
+    section(
+      "Paradoxes",
+      paradoxes.map(spot => contradicted(notes, lived, spot))
+        + failed.map(photo => photo_contradicted(lived, photo)),
+    ),
     section("Never examined, and so nobody's business", unseen.map(spot => state(house, spot))),
-    verdict(notes, paradoxes.size),
+    verdict(notes, paradoxes.size + failed.size),
   ].join("")
 }
 
@@ -41,13 +49,42 @@ fn contradicted(notes: Notebook, lived: Day, spot: Spot) -> Text {
   "You saw: {state(notes.foreseen, spot)}\n  But now: {explained(lived, spot)}"
 }
 
-// Footprints take two events to explain: the one that dirtied the shoes, and the one that trod.
+fn photo_explained(lived: Day, photo: Photo) -> Text {
+  so_far = lived.until(photo.time())
+  var events = photo.room().spots().flat_map(spot => causes(so_far, spot))
+  if so_far.diary.find_last_where(event => event.action is not none) is some(last) {
+    events.push(last)
+  }
+
+  events.sort()
+  events.dedup()
+  photo.caption() + events.map(at => retold(so_far.diary[at])).join("")
+}
+
+fn photo_contradicted(lived: Day, photo: Photo) -> Text {
+  house = lived.house_at(photo.time())
+  var text = photo.caption()
+  if house.here != photo.room() { return "{text}\n  But you were in the {house.here.name}." }
+  for (shown, actual) in photo.differences(house) {
+    text.add("\n  You saw: {shown}\n  But then: {actual}")
+  }
+
+  text
+}
+
 fn history(lived: Day, spot: Spot) -> Text {
-  at = lived.cause_of(spot) else return "\n    Nothing that you did changed it."
-  cause = retold(lived.diary[at])
-  if lived.house().trace(spot) is not :footprints(_) { return cause }
+  events = causes(lived, spot)
+  if events.is_empty() { return "\n    Nothing that you did changed it." }
+  events.map(at => retold(lived.diary[at])).join("")
+}
+
+// Returns the positions in the diary of the events that explain a spot. Footprints take two: the
+// one that dirtied the shoes, and the one that trod.
+fn causes(lived: Day, spot: Spot) -> List<Int> {
+  at = lived.cause_of(spot) else return []
+  if lived.house().trace(spot) is not :footprints(_) { return [at] }
   soiling = lived.soiling_before(at) else panic("footprints come from shoes that were dirtied")
-  if soiling == at { cause } else { retold(lived.diary[soiling]) + cause }
+  if soiling == at { [at] } else { [soiling, at] }
 }
 
 fn retold(event: Event) -> Text { "\n    At {hours.text(event.time)}: {event.story}" }

@@ -245,3 +245,58 @@ test "a slow, messy day that leaves the same clues ends with the same verdict" {
   (_, messy_verdict) = report_on(rampage, examined, messy).cut_text("You examined")
   expect tidy_verdict is some(words) and words.contains("promoted") and messy_verdict == words
 }
+
+// Takes a photograph after the last of these actions.
+fn photo_after(number: photos.Number, script: [Action]) -> Photo {
+  var lived = Day.new()
+  for action in script { lived.act(action) }
+  Photo { number, scene: lived.house() }
+}
+
+test "a photograph is explained by what had happened by then, each event once and in order" {
+  script: List<Action> = [:go(:garden), :step_in(:begonias), :put(:gnome, :pond), :dance]
+  photo = photo_after(1, [Action.go(:parlour)] + script)
+  lived = day.replay([Action.go(:kitchen)] + script + [:pick_up(:gnome), :daub(:flowerpot, :pond)])
+  expect photo_explained(lived, photo) == """
+    Photograph 1 shows you in the garden at 9:25.
+        At 9:10: You march up and down in the begonias until they lie flat. Your shoes are now muddy.
+        At 9:15: You put the gnome in the pond. The goldfish ask no questions.
+        At 9:20: You dance a solitary foxtrot round the garden, leaving muddy footprints.
+    """
+}
+
+test "finishing is the last action before a photograph, and the cat is told of only from noon" {
+  time = each(12 * 60 - 1, 12 * 60)
+  text =
+    photo_explained(day.replay([:go(:kitchen)]), photo_after(1, [:go(:kitchen), :wait_until(time)]))
+  expect text.contains("\n    At 9:05: You stand about, looking shrewd, until 6:00.")
+  expect text.contains("\n    At 12:00: The cat") == (time == 12 * 60)
+}
+
+test "each failed photograph is one paradox, after the others" {
+  var notes = Notebook.new(day.replay([:stop_clock]).house())
+  _ = notes.examine(:clock)
+  notes.open(photo_after(3, [:dance, :dance, :go(:study)]))
+  notes.open(photo_after(2, [:pick_up(:key), :put(:hat, :doormat)]))
+  notes.open(photo_after(1, [:dance]))
+  expect closing(notes, day.replay([:sing])).starts_with("""
+    The photographs, explained:
+    - Photograph 1 shows you in the hall at 9:05.
+        At 9:00: You sing an aria, and attempt the top C. Somewhere, a dog howls.
+
+    Paradoxes:
+    - You saw: The clock has stopped at 9:00.
+      But now: The clock is ticking.
+        Nothing that you did changed it.
+    - Photograph 2 shows you in the hall at 9:10.
+      You saw: You're carrying the key. Your shoes are clean.
+      But then: You're carrying nothing but your notebook. Your shoes are clean.
+      You saw: The hat is under the doormat.
+      But then: There is nothing under the doormat.
+    - Photograph 3 shows you in the study at 9:15.
+      But you were in the hall.
+
+    Never examined
+    """)
+  expect closing(notes, day.replay([:sing])).contains("\n3 paradoxes.")
+}
