@@ -24,6 +24,20 @@ test "every case is solved by typing its own day, with everything examined" {
   }
 }
 
+test "every case is solved by typing its own day, with all three photographs opened as well" {
+  set_time_limit(120s)
+  for number in 1..=cases.count {
+    case = cases.generate(number)
+    var game = Game.new(case)
+    for room in Room.all { _ = game.type_in([room.name, "examine everything"]) }
+    _ = game.type_in(["x photo 1", "x photo 2", "x photo 3", "sleep"])
+    for action in case.script { _ = game.respond(commands.spell(action)) }
+    expect game.respond("finish").ends_with(
+      "You opened 3 of the 3 photographs.\nNo paradoxes. Every trace is found and caused, and the camera cannot lie. You are made Commissioner of Foregone Conclusions."
+    )
+  }
+}
+
 test "walking and looking about make no clues, and give none away" {
   var game = vase_case()
   for room in Room.all {

@@ -93,47 +93,65 @@ fn retold(event: Event) -> Text { "\n    At {hours.text(event.time)}: {event.sto
 fn verdict(notes: Notebook, paradox_count: Size) -> Text {
   traces = Spot.all.filter(spot => notes.foreseen.is_disturbed(spot))
   found = traces.count(spot => notes.clues.has(spot))
-  tally = "You examined {notes.clues.size.with_noun("detail", "details")}, and found {found} of tomorrow's {traces.size} traces."
+  opened = notes.photos.size
+  var tally = "You examined {notes.clues.size.with_noun("detail", "details")}, and found {found} of tomorrow's {traces.size} traces."
+  if opened > 0 {
+    tally.add("\nYou opened {opened} of the {photos.count} photographs.")
+  }
+
   outcome = if paradox_count == 0 {
     "No paradoxes"
   } else {
     paradox_count.with_noun("paradox", "paradoxes")
   }
 
-  "{tally}\n{outcome}. {rank(paradox_count, found, traces.size).standing}"
+  "{tally}\n{outcome}. {rank(paradox_count, found, traces.size, opened).standing}"
 }
 
 // These go from the worst to the best.
-table Rank  | standing: Str {
-  disgraced | "Time gives way. It will be Tuesday until further notice, and your name is on the form."
-  fined     | "Time has a ladder in it. The Yard will darn it, and stop the cost from your wages."
-  idle      | "You saw nothing, so nothing could go wrong. The Yard wonders why it sent you."
-  constable | "Time holds, though you didn't lean on it much. You remain a Constable."
-  inspector | "Time holds. You name yourself as the culprit, and are promoted to Inspector."
-  chief     | "Every trace is found and caused. You arrest yourself, and are made Chief Inspector of Foregone Conclusions."
+table Rank     | standing: Str {
+  disgraced    | "Time gives way. It will be Tuesday until further notice, and your name is on the form."
+  fined        | "Time has a ladder in it. The Yard will darn it, and stop the cost from your wages."
+  idle         | "You saw nothing, so nothing could go wrong. The Yard wonders why it sent you."
+  constable    | "Time holds, though you didn't lean on it much. You remain a Constable."
+  inspector    | "Time holds. You name yourself as the culprit, and are promoted to Inspector."
+  chief        | "Every trace is found and caused. You arrest yourself, and are made Chief Inspector of Foregone Conclusions."
+  commissioner | "Every trace is found and caused, and the camera cannot lie. You are made Commissioner of Foregone Conclusions."
 }
 
-fn rank(paradox_count: Size, found: Size, total: Size) -> Rank {
-  // The top rank is for a perfect game, and a paradox is worse than any game without one.
-  claim (result == :chief) == (paradox_count == 0 and found == total and found > 0)
+fn rank(paradox_count: Size, found: Size, total: Size, opened: Size) -> Rank {
+  // The top two ranks are for a perfect game, and the photographs decide between them.
+  claim (result is :chief | :commissioner) == (paradox_count == 0 and found == total and found > 0)
+  claim if result is :chief | :commissioner { (result == :commissioner) == (opened == 3) }
+
+  // A paradox is worse than any game without one.
   claim (Int(result) < Int(Rank.idle)) == (paradox_count > 0)
 
   if paradox_count > 2 { return :disgraced }
   if paradox_count > 0 { return :fined }
-  if found == 0 { return :idle }
-  if found == total { return :chief }
+  if found == 0 {
+    return if opened == 0 { :idle } else { :constable }
+  }
+
+  if found == total {
+    return if opened == photos.count { :commissioner } else { :chief }
+  }
+
   if found * 2 >= total { :inspector } else { :constable }
 }
 
-// Nobody loses rank by finding another trace, or by mending a paradox.
+// Nobody loses rank by finding another trace, by mending a paradox, or by making another photograph
+// come true.
 pub proof fn doing_better_never_ranks_lower(
   paradoxes: Size,
   fewer: Size,
   found: Size,
   more: Size,
   total: Size,
+  opened: Size,
+  more_opened: Size,
 ) {
-  require fewer <= paradoxes and found <= more <= total
+  require fewer <= paradoxes and found <= more <= total and opened <= more_opened <= photos.count
 
-  claim Int(rank(paradoxes, found, total)) <= Int(rank(fewer, more, total))
+  claim Int(rank(paradoxes, found, total, opened)) <= Int(rank(fewer, more, total, more_opened))
 }

@@ -167,19 +167,27 @@ test "the report on any busy day tells the events that the rulebook blames" (see
 }
 
 test rank {
-  0, 0, 6 => :idle
-  0, 1, 6 => :constable
-  0, 2, 6 => :constable
-  0, 3, 6 => :inspector
-  0, 5, 6 => :inspector
-  0, 6, 6 => :chief
-  0, 3, 7 => :constable
-  0, 4, 7 => :inspector
-  1, 0, 6 => :fined
-  1, 6, 6 => :fined
-  2, 6, 6 => :fined
-  3, 0, 6 => :disgraced
-  3, 6, 6 => :disgraced
+  0, 0, 6, 0 => :idle
+  0, 1, 6, 0 => :constable
+  0, 2, 6, 0 => :constable
+  0, 3, 6, 0 => :inspector
+  0, 5, 6, 0 => :inspector
+  0, 6, 6, 0 => :chief
+  0, 3, 7, 0 => :constable
+  0, 4, 7, 0 => :inspector
+  1, 0, 6, 0 => :fined
+  1, 6, 6, 0 => :fined
+  2, 6, 6, 0 => :fined
+  3, 0, 6, 0 => :disgraced
+  3, 6, 6, 0 => :disgraced
+  0, 0, 6, 1 => :constable
+  0, 0, 6, 3 => :constable
+  0, 2, 6, 3 => :constable
+  0, 5, 6, 3 => :inspector
+  0, 6, 6, 2 => :chief
+  0, 6, 6, 3 => :commissioner
+  1, 6, 6, 3 => :fined
+  3, 0, 6, 3 => :disgraced
 }
 
 // With the cat's lunch, this leaves four traces.
