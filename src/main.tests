@@ -53,3 +53,26 @@ test "the game in README.md plays as it says, and a refused line costs no time" 
       """)
   })
 }
+
+// Each has the options after "$ " on its first line, and then all that's printed, with what's typed
+// after "> ".
+const transcripts: [(Str, Str)] = embed "../test/transcripts/"
+
+test "whole games with photographs play word for word as their transcripts" with scenarios {
+  (options, some(game)) =
+    transcripts[each(0..transcripts.size)].1.cut('\n') else panic("it's empty")
+  var typed = "", printed = ""
+  for line in game.lines() {
+    if line.strip_prefix("> ") is some(command) {
+      typed.add("{command}\n")
+    } else {
+      printed.add("{line}\n")
+    }
+  }
+
+  with_game(() => {
+    played = run_command(options.trim_prefix("$ "), input: typed)
+    expect played.exit_code == 0
+    expect played.stdout == printed
+  })
+}
