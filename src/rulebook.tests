@@ -65,6 +65,12 @@ const glass: List<Spot> = [:window, :vase, :mirror]
 const squashable: List<Spot> = [:cake, :begonias]
 const soft_items: List<Item> = [:key, :hat, :flour, :kipper, :cat, :duck]
 
+// All that a photograph shows.
+pub data View { room: Room, carried: List<Item>, shoes: Stain?, details: List<Trace> }
+
+// What the camera saw, and the events that the report has to tell if that's as it should be.
+pub data Shot { view: View, account: List<Int> }
+
 pub data Model {
   now: Int = 9 * 60,
   here: Room = :hall,
@@ -75,6 +81,8 @@ pub data Model {
   events: Int = 0,  // Events are numbered from 1.
   dirtied_by: Int = 0,
   accounts: Map<Spot, List<Int>> = Map(),  // The events that the report has to tell, for each spot.
+  shutters: List<Int> = [],                // The times at which the camera goes off.
+  shots: Map<Int, Shot> = Map(),           // These are by their times.
 }
 
 pub fn Model.place(self, item: Item) -> Place { @moved.get(item) else home_of(item) }
@@ -83,6 +91,15 @@ pub fn Model.seen(self, spot: Spot) -> Trace {
   if not nooks.has(spot) { return @marks.get(spot) else :plain }
   item = Item.all.first_where(item => @place(item) == :inside(spot)) else return :plain
   :holding(item)
+}
+
+pub fn Model.view(self) -> View {
+  View {
+    room: @here,
+    carried: Item.all.filter(item => @place(item) == :carried),
+    shoes: @shoes.first(),
+    details: Spot.all.filter(spot => @sees(spot)).map(spot => @seen(spot)),
+  }
 }
 
 fn Model.floor(self) -> Spot {
@@ -146,6 +163,8 @@ pub fn Model.act(edit self, action: Action) {
   @apply(action)
   @account_for_changes(before)
   end = if action is :wait_until(time) { time } else { min(@now + 5, 18 * 60) }
+  (action_event, passed) = (@events, @shutters.filter(time => @now < time <= end))
+  for time in passed.filter(time => time < 12 * 60) { @shoot(time, action_event) }
   if @now < 12 * 60 and end >= 12 * 60 {
     quiet = copy self
     @noon()
@@ -153,7 +172,18 @@ pub fn Model.act(edit self, action: Action) {
     @account_for_changes(quiet)
   }
 
+  for time in passed.filter(time => time >= 12 * 60) { @shoot(time, action_event) }
   @now = end
+}
+
+fn Model.shoot(edit self, time: Int, last_action: Int) {
+  account = List
+    .filled_by(@events + 1, event => event)
+    .filter(
+      event => event == last_action
+        or @accounts.any((spot, events) => @sees(spot) and events.has(event))
+    )
+  @shots[time] = Shot { view: @view(), account }
 }
 
 fn Model.account_for_changes(edit self, before: Model) {
