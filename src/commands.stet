@@ -64,6 +64,20 @@ pub spec fn asks_to_examine(line: Str, spot: Spot) -> Bool {
     and point_to(said[size..], spot)
 }
 
+// The line has a verb for examining, and then just the word for a photograph and this number.
+pub spec fn asks_for_photo(line: Str, number: photos.Number) -> Bool {
+  said = vocabulary.words(line)
+  vocabulary.leading_verb(said) is some((verb, _))
+    and verb is :examine | :look | :open
+    and name_just_photo(said[1..], number)
+}
+
+spec fn name_just_photo(said: [Text], number: photos.Number) -> Bool {
+  said.filter(word => not vocabulary.is_photo_filler(word)) is [noun, digit]
+    and noun is "photo" | "photograph"
+    and digit == (if number == 1 { "1" } else if number == 2 { "2" } else { "3" })
+}
+
 spec fn speaks_only_of_ending(line: Str) -> Bool {
   said = vocabulary.words(line)
   vocabulary.leading_verb(said) is some((_, size))
@@ -79,6 +93,8 @@ pub fn parse(line: Str, house: House) -> Command {
       }
     }
   }
+
+  claim if succeeds and result is :examine_photo(number) { asks_for_photo(line, number) }
 
   // These can't be taken back, so a line about anything else is never taken for one of them.
   claim if succeeds and result is :sleep | :finish | :quit { speaks_only_of_ending(line) }
@@ -114,6 +130,8 @@ pub fn parse(line: Str, house: House) -> Command {
 
 // A photograph can't be sealed again, so the words have to name just one, and nothing else.
 fn photo_number(line: Str, said: [Text]) -> photos.Number {
+  claim if succeeds { name_just_photo(said, result) }
+
   [noun, digit] = said.filter(word => not vocabulary.is_photo_filler(word)) else fail which_photo()
 
   // The words have lost their punctuation, and with it any minus sign.
@@ -210,6 +228,7 @@ fn interpret(verb: Verb, word: Str, found: Mentions, house: House) -> Command {
   }
 
   claim if succeeds and result is :sleep | :finish | :quit { verb is :sleep | :finish | :quit }
+  claim if succeeds { result is not :examine_photo(_) }
 
   match verb {
     :go => go(found, house.here)

@@ -22,6 +22,11 @@ pub type Day { pub readonly diary: List<Event> } where diary.size > 0
   claim every event in @diary { is_settled(event.house) }
   claim @diary[0].house.soles is none
   claim every at in 1..@diary.size { follows(@diary[at - 1].house, @diary[at]) }
+  claim @diary[0].action is none and @diary[0].time == hours.morning
+  claim every event in @diary { event.shows_from() <= event.house.now }
+  claim every later in 0..@diary.size {
+    every at in 0..later { @diary[at].shows_from() <= @diary[later].shows_from() }
+  }
 
 // Time has moved on since the shoes were dirtied, so the next event can't be taken for that one.
 spec fn is_settled(house: House) -> Bool {
@@ -55,6 +60,13 @@ pub fn Day.act(edit self, action: Action) {
       and every later in (old @diary).size + 1..@diary.size { @diary[later].action is none }
   }
 
+  // Once a time has been reached, nothing changes what a camera saw then.
+  claim every time: Time {
+    if time <= (old self).house().now {
+      time <= @house().now and identical(@house_at(time), (old self).house_at(time))
+    }
+  }
+
   @diary.append(events_from(@house(), action))
 }
 
@@ -71,6 +83,11 @@ fn events_from(take house: House, action: Action) -> List<Event> {
 
   claim if succeeds and result.size == 2 {
     result[1].action is none and follows(result[0].house, result[1]) and is_settled(result[1].house)
+  }
+
+  claim if succeeds {
+    result[0].time < result[0].house.now
+      and if result.size == 2 { result[0].time < result[1].time <= result[1].house.now }
   }
 
   start = house.now
@@ -120,6 +137,13 @@ pub fn Day.undo(edit self) -> Bool {
 
 // Returns the position in the diary of the last event that a camera sees at this time.
 fn Day.last_seen(self, time: Time) -> Int {
+  claim 0 <= result < @diary.size
+
+  // It sees every action begun before then and no other, and what else has happened up to then.
+  claim every at, event in @diary {
+    (at <= result) == if event.action is none { event.time <= time } else { event.time < time }
+  }
+
   (@diary.find_where(event => event.shows_from() > time) else @diary.size) - 1
 }
 
@@ -127,7 +151,11 @@ fn Day.last_seen(self, time: Time) -> Int {
 pub fn Day.house_at(self, time: Time) -> read House { @diary[@last_seen(time)].house }
 
 // Returns as much of the day as a camera has seen by this time.
-pub fn Day.until(self, time: Time) -> Day { Day { diary: copy @diary[..@last_seen(time) + 1] } }
+pub fn Day.until(self, time: Time) -> Day {
+  claim result.diary.is_prefix_of(@diary) and identical(result.house(), @house_at(time))
+
+  Day { diary: copy @diary[..@last_seen(time) + 1] }
+}
 
 // Plays a whole day, and fails if any of the actions is refused.
 pub fn replay(script: [Action]) -> Day {

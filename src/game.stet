@@ -53,6 +53,15 @@ pub fn Game.respond(edit self, line: Str) -> Text {
     }
   }
 
+  // It opens a photograph only if it asks for just that one, on the first day.
+  claim every photo: Photo {
+    if @notes.photos.has(photo) and not (old @notes.photos).has(photo) {
+      old @phase is :today(_) and any number in 1..photos.count + 1 {
+        commands.asks_for_photo(line, number) and @envelope.get(number - 1) == photo
+      }
+    }
+  }
+
   @obey(commands.parse(line, @house()))
 }
 
@@ -74,6 +83,16 @@ fn Game.obey(edit self, command: Command) -> Text {
       == ((old @notes.clues).has(spot)
         or (old @phase == :today(spot.room)
           and (command == :examine(spot) or command == :examine_all)))
+  }
+
+  // A photograph is bound just when it's examined on the first day, and for good.
+  claim identical(@envelope, old @envelope)
+  claim every photo: Photo {
+    @notes.photos.has(photo)
+      == ((old @notes.photos).has(photo)
+        or (old @phase is :today(_)
+          and command is :examine_photo(number)
+          and @envelope.get(number - 1) == photo))
   }
 
   match command {

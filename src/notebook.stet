@@ -15,6 +15,7 @@ pub type Notebook {
 
 pub fn Notebook.new(take foreseen: House) -> Notebook {
   claim result.clues.is_empty() and identical(result.foreseen, old foreseen)
+  claim result.photos.is_empty()
 
   Notebook { foreseen }
 }
@@ -22,6 +23,7 @@ pub fn Notebook.new(take foreseen: House) -> Notebook {
 pub fn Notebook.examine(edit self, spot: Spot) -> Trace {
   // What's shown is what has to come true. That spot becomes a clue, and no other does.
   claim result == @foreseen.trace(spot) and identical(@foreseen, old @foreseen)
+  claim identical(@photos, old @photos)
   claim every other: Spot {
     @clues.has(other) == (other == spot or (old @clues).has(other))
   }
@@ -31,6 +33,12 @@ pub fn Notebook.examine(edit self, spot: Spot) -> Trace {
 }
 
 pub fn Notebook.open(edit self, photo: Photo) {
+  // That photograph is bound and no other, and none of its details becomes a clue.
+  claim identical(self, Notebook { ..old self, photos: @photos })
+  claim every other: Photo {
+    @photos.has(other) == (other == photo or (old @photos).has(other))
+  }
+
   @photos.push_unique(photo)
   @photos.sort_by(opened => opened.number)
 }
@@ -56,6 +64,10 @@ pub fn Notebook.paradoxes(self, house: House) -> List<Spot> {
 
 // Each of these is one more paradox.
 pub fn Notebook.failed_photos(self, lived: Day) -> List<Photo> {
+  claim every photo: Photo {
+    result.has(photo) == (@photos.has(photo) and photo.outcome(lived) == :failed)
+  }
+
   @photos.filter(photo => photo.outcome(lived) == :failed)
 }
 

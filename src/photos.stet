@@ -2,7 +2,7 @@
 import ./day { Day }
 import ./hours { Time }
 import ./house { House }
-import ./manor { Room }
+import ./manor { Item, Room, Spot }
 import ./prose
 
 pub const count = 3
@@ -18,6 +18,29 @@ pub fn Photo.time(self) -> Time { @scene.now }
 pub fn Photo.room(self) -> Room { @scene.here }
 
 pub fn Photo.is_true_of(self, house: House) -> Bool {
+  // Everything in view counts, and nothing else does.
+  claim result
+    == (house.here == @scene.here
+      and house.soles?.stain == @scene.soles?.stain
+      and (every item: Item {
+        (house.place_of(item) == :carried) == (@scene.place_of(item) == :carried)
+      })
+      and every spot: Spot {
+        if spot.room == @scene.here { house.trace(spot) == @scene.trace(spot) }
+      })
+
+  prove if every item: Item {
+    (house.place_of(item) == :carried) == (@scene.place_of(item) == :carried)
+  } {
+    house.items_at(:carried) == @scene.items_at(:carried)
+  } by {
+    filter_same(
+      Item.all,
+      item => house.place_of(item) == :carried,
+      item => @scene.place_of(item) == :carried,
+    )
+  }
+
   house.here == @room()
     and house.items_at(:carried) == @scene.items_at(:carried)
     and house.soles?.stain == @scene.soles?.stain
@@ -27,6 +50,11 @@ pub fn Photo.is_true_of(self, house: House) -> Bool {
 // This is worked out from the diary each time, so an action that's taken back leaves nothing
 // behind.
 pub fn Photo.outcome(self, lived: Day) -> Outcome {
+  claim (result == :due) == (lived.house().now < @scene.now)
+  claim if result != :due {
+    (result == :right) == @is_true_of(lived.house_at(@scene.now))
+  }
+
   if lived.house().now < @time() { return :due }
   if @is_true_of(lived.house_at(@time())) { :right } else { :failed }
 }
