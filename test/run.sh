@@ -24,6 +24,20 @@ grep -q '^Paradoxes:' out
 } | "$PROGRAM" --case 1 > out
 grep -q 'The mirror says IN ON WITH' out
 
+# So it does in the longest day, with all three photographs opened, and a hint after each minute.
+{
+  printf 'x photo 1\nx photo 2\nx photo 3\nsleep\n'
+  "$PROGRAM" --case 12 --solution | head -n 17
+  printf 'east\nup\nwrite '
+  yes 'in on with' | head -n 100000 | tr '\n' ' '
+  printf '\ndown\n'
+  "$PROGRAM" --case 12 --solution | sed -n '19,24p'
+  for _ in $(seq 540); do printf 'wait 1\nhint\n'; done
+} | "$PROGRAM" --case 12 > out
+grep -q 'The mirror says IN ON WITH' out
+grep -q '^You opened 3 of the 3 photographs' out
+grep -q '^No paradoxes' out
+
 # Input that can't be read, such as a folder, ends the game with exit code 2.
 status=0
 "$PROGRAM" --case 1 < . > out 2> errors || status=$?
