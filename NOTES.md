@@ -46,7 +46,7 @@
 - On the first day, in any room, `examine photo 2` opens a photograph and binds it for good. "Photograph" will do, and so will `look at`, `open` or any other verb for examining. The line is refused unless 1, 2 or 3 follows, with no other words but "at", "the", "my", "sealed", "number" and "please". `examine all` opens none. On the second day I can look again at an opened one, and the rest stay sealed.
 - A photograph binds only its own moment. Its details don't become six o'clock clues, stop shimmering or count as traces found.
 - At a photograph's time I have to be in its room, with every sentence true, so carrying something extra spoils it. The camera sees every action begun before that time, and none begun at it or later. It sees the cat's mischief only if its time is noon or later.
-- The action that reaches or passes a photograph's time says how it came out, and undoing that action makes it due again. `finish` counts as a wait until six, and may be told as one in the report, but says nothing of photographs before that.
+- The action that reaches or passes a photograph's time says how it came out, and undoing that action makes it due again. `finish` counts as a wait until six, and the report may tell it as one, but only the report says how its photographs came out.
 - `notes`, and the list at dawn, end with the opened photographs in order: whole while due, and then just how each came out. Until one has come out right, nothing says that every clue holds or that tomorrow is free.
 - If a photograph has failed, a hint names the earliest and says to undo. Otherwise, while any is due, it lists what isn't yet true of the earliest, and adds only a warning if the cat is set to spoil a clue or an opened photograph.
 - The report explains a photograph that came out right by my last action before it, and by the events that it would have told for its details had the day ended then, each once and in order. A failed one is one paradox, listed after the others, with the room that I was in if that was wrong, or else each sentence that differed. If I opened any, the tally says how many.

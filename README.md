@@ -36,8 +36,11 @@ Its report begins:
         At 10:55: You give the clock a thoughtful kick. The clock coughs, and
         stops at 10:55.
 
-The more of the case's traces you examine, the higher the rank you can earn. NOTES.md has the finer
-rules.
+The more of the case's traces you examine, the higher the rank you can earn.
+
+If you dare, `examine photo 1`, 2 or 3 on the first day. Each photograph shows a moment of tomorrow:
+your room, what you're carrying, and every detail there. Once it's opened, that moment has to come
+true as well. The top rank, Commissioner, takes all three. NOTES.md has the finer rules.
 
 ## What's proved
 
@@ -48,8 +51,17 @@ rules.
   word means, are only tested. So is which detail is meant when a line names two.
 - A line is taken for `sleep`, `finish` or `quit` only if no word follows its verb but "please" and
   those of "the day", "to bed" and "to sleep".
-- The paradoxes are exactly the clues that the house doesn't bear out. So an unexamined detail is
-  never one, and two days that agree on the examined details have the same paradoxes.
+- The paradoxes at six are exactly the clues that the house doesn't bear out. So an unexamined
+  detail is never one, and two days that agree on the examined details have the same ones.
+- A photograph is bound just when you examine it on the first day, and for good. That makes no clue
+  of its details. A typed line opens one only if it has a verb for examining, and then just "photo"
+  or "photograph" and that number, apart from fillers. Which words are fillers is only tested.
+- The camera sees every action begun before its time and no other, and the cat's mischief only from
+  the time that the diary gives it. That this is noon is only tested.
+- A photograph is due until its time. Then it's right just if the camera sees you in its room, with
+  the same things carried, the same stain on your shoes, and every detail there as it shows. No
+  later action changes what the camera saw.
+- The photographs that are picked as paradoxes are exactly the opened ones that failed.
 - The event that's picked to explain a clue did change that detail to how it ended up, and nothing
   changed it afterward. If no event is picked, the detail was the same all day.
 - Footprints can always be traced to an event that dirtied your shoes with their stain, and the
@@ -59,24 +71,32 @@ rules.
 - No action changes a detail outside the room where it ends, or mends what's smashed, flattened or
   eaten. A hiding place holds one item at most. On his turn, the cat changes one detail at most, in
   the room where he's loose.
-- The top rank takes every trace and no paradox, any paradox ranks below every game without one,
-  and doing better never ranks lower. Counting the traces for it is only tested.
+- The top two ranks take every trace and no paradox, and Commissioner all three photographs too.
+  Any paradox ranks below every game without one, and doing better never ranks lower. Counting the
+  traces, photographs and paradoxes for it is only tested.
 - A line that's refused changes nothing in the game, including the time. Looking, examining, notes
   and hints take no time and move nothing. That a sensible line is accepted is only tested.
 
 ## What's only tested
 
 - Every one of the 9,999 cases is solved with no paradox, by examining everything and then typing
-  its own day as commands.
+  its own day as commands, both with no photograph opened and with all three.
 - Which actions are allowed, what each does, the time it takes, and the cat's turn at noon agree
   with a separate model of the rules, src/rulebook.tests. That's tried on every case's day, and on
   a thousand random days with `undo`.
 - The report prints those paradoxes and ranks, and on a thousand random days it tells just the
   events that the model blames. Only some of the actions' stories have their wording checked.
-- On three thousand random days, each piece of advice in a hint works when it's typed in, and ruins
-  no other clue for good, unless the cat or the hour gets in the way and the hint warned of that.
-- With everything examined, every case is solved by following one hint after another from nine
-  o'clock, seeing to the cat first and taking the first way that's offered.
+- Every case's photographs show the moments that the model gives. On two thousand random days with
+  `undo`, they come out as the model says, and the report tells just the events that it blames.
+  Seven whole games, in test/transcripts, are checked word for word.
+- What hints and notes say of photographs. The advice to take the cat is tried from every room
+  before noon, and doesn't cost the photograph that's due.
+- On three thousand random days, each piece of advice about a clue works when it's typed in, and
+  ruins no other clue for good, unless the cat or the hour gets in the way and the hint warned of
+  that.
+- With every detail examined and no photograph opened, every case is solved by following one hint
+  after another from nine o'clock, seeing to the cat first and taking the first way that's
+  offered.
 - Two traces are described in the same words only if they count as the same.
 - How a line is understood as an action, the shimmer, and the exit codes.
 
@@ -89,6 +109,6 @@ rules.
 ## The code
 
 In src/, `manor`, `house`, `actions` and `day` are the world and its rules, and `laws` has the terms
-for claims about them. `cases` makes up a day, `notebook` judges another against it, and `report`
-tells the result. `vocabulary` and `commands` read what's typed, `game` answers it with the help of
-`hints`, and only `main` reads or prints. To change a rule, change rulebook.tests too.
+for claims about them. `cases` makes up a day, `notebook` and `photos` judge another against it, and
+`report` tells the result. `vocabulary` and `commands` read what's typed, `game` answers it with the
+help of `hints`, and only `main` reads or prints. To change a rule, change rulebook.tests too.
