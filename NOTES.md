@@ -1,8 +1,7 @@
 # Notes
 
 ## Open questions
-- **What should a hint advise about the cat while a photograph is due?** Fetching him takes time, and carrying him spoils most photographs, so "TAKE him before then" could break rule 8. Here it's said only if he can still be reached after the last photograph that's due, and the hint adds that it should be left until then. Otherwise the warning says that taking him may spoil one.
-- **Should the first day's hint speak of an opened photograph?** Here it doesn't, since nothing can be made true yet.
+- **What does a photograph show if it's taken in the middle of a long walk?** The walk is one action, and the camera used to see the whole of any action that had begun. That would let a room entered later mend or spoil a photograph, against rule 9. Here it sees just the rooms whose five minutes had begun, as if they'd been typed one by one.
 
 ## Rules that must always hold
 1. Every case can be solved, with every detail examined and all three photographs opened. Its clues come from a day that I could really play, by typing ordinary commands.
@@ -14,6 +13,8 @@
 7. A line makes clues only of the details that it names, in the room that I'm in.
 8. A hint's advice can be followed when it's given, and ruins no other clue for good. If the cat or six o'clock may get in the way, the hint says so.
 9. A photograph is judged by its own moment alone. Any way of getting there counts, and nothing afterward can mend or spoil it, except `undo`.
+10. A long walk leaves the same footprints, and ends at the same time, as its rooms typed one by one.
+11. One `undo` after a walk puts everything back as it was before I set out.
 
 ## Other rules
 - The details are each room's floor and fittings. Where a loose item lies is never a clue, but what's in, on or under a fitting is.
@@ -28,10 +29,12 @@
 - A message is all that's left once the mirror and the pigment are taken out, so "write sorry on the wall" writes SORRY ON THE WALL.
 - An action is refused if it's aimed at another room or in a direction, and a walk if it names two places to go. Stamping on a fitting is stepping in it, and stepping around one is refused.
 - `sleep`, `finish` and `quit` can't be taken back, so they're refused if the line speaks of anything else, as in "quit the hall".
-- The second day runs from 9:00 to 6:00. An action happens at the time shown and takes five minutes. Looking, notes and hints take none, and walking is one room at a time.
+- The second day runs from 9:00 to 6:00. An action happens at the time shown and takes five minutes. Looking, notes and hints take none.
+- A walk to a room that isn't next door is one action, and takes five minutes for each room entered. It goes the shortest way, and by the kitchen if the parlour would be as short. It's refused if it would end after six, though a step next door, like any other action, can be begun until 5:59.
+- A long walk tells each room on a line of its own, with the cat's mischief in its turn, and then what's lying about and the exits for the last room. The starred remarks come once, at the end, and compare before the walk with after it.
 - An item can be used if it's carried or lying in the room. There's no limit on what's carried, a hiding place holds one item, and ink, jam and the like never run out.
 - Dirty shoes mark the next two floors. New footprints replace old ones. A spill dirties the shoes of whoever makes it or walks in, and stays until it's mopped, covered by another or danced into footprints.
-- The report traces footprints to the last thing that dirtied the shoes. A dance in a spill counts as that, so it explains its own footprints.
+- The report traces footprints to the last thing that dirtied the shoes. A dance in a spill counts as that, so it explains its own footprints. Of a long walk, it tells just the sentence for the room that matters, at the time when that room's five minutes began.
 - A trace isn't covered up by another that's just like it. If wet footprints are trodden over with wet footprints, the report tells of the first.
 - Standing in the pond or the bath wets the shoes. The fireplace gives soot, the begonias mud and the cake jam, and those last two are flattened. Running the bath floods the floor.
 - Ink, jam and the like leave a moustache on the portrait, and a spill if they're spread on anything else. The mop cleans floors, the portrait and the mirror, and the jug rinses the last two.
@@ -45,9 +48,10 @@
 - Each case has three sealed photographs, whose times the opening gives. If its solution has N lines, photograph K is taken at the time shown after the first K×N/4, rounded down. It shows my room, what `inventory` says, and every detail of that room.
 - On the first day, in any room, `examine photo 2` opens a photograph and binds it for good. "Photograph" will do, and so will `look at`, `open` or any other verb for examining. The line is refused unless 1, 2 or 3 follows, with no other words but "at", "the", "my", "sealed", "number" and "please". `examine all` opens none. On the second day I can look again at an opened one, and the rest stay sealed.
 - A photograph binds only its own moment. Its details don't become six o'clock clues, stop shimmering or count as traces found.
-- At a photograph's time I have to be in its room, with every sentence true, so carrying something extra spoils it. The camera sees every action begun before that time, and none begun at it or later. It sees the cat's mischief only if its time is noon or later.
+- At a photograph's time I have to be in its room, with every sentence true, so carrying something extra spoils it. The camera sees every action begun before that time, and none begun at it or later. For this, and for the report on it, each room of a long walk counts as an action. It sees the cat's mischief only if its time is noon or later.
 - The action that reaches or passes a photograph's time says how it came out, and undoing that action makes it due again. `finish` counts as a wait until six, and the report may tell it as one, but only the report says how its photographs came out.
 - `notes`, and the list at dawn, end with the opened photographs in order: whole while due, and then just how each came out. Until one has come out right, nothing says that every clue holds or that tomorrow is free.
-- If a photograph has failed, a hint names the earliest and says to undo. Otherwise, while any is due, it lists what isn't yet true of the earliest, and adds only a warning if the cat is set to spoil a clue or an opened photograph.
+- If a photograph has failed, a hint names the earliest and says to undo. Otherwise, while any is due, it lists what isn't yet true of the earliest, and adds only a warning if the cat is set to spoil a clue or an opened photograph. The first day's hint never speaks of photographs.
+- While a photograph is due, a hint says to take the cat only if he can still be reached after the last one that's due, and adds that it should be left until then. If he can only be reached sooner, it says that taking him may spoil a photograph.
 - The report explains a photograph that came out right by my last action before it, and by the events that it would have told for its details had the day ended then, each once and in order. A failed one is one paradox, listed after the others, with the room that I was in if that was wrong, or else each sentence that differed. If I opened any, the tally says how many.
 - `quit`, or the end of the input, ends the game with no report and exit code 0. Nothing is saved. A wrong option or unreadable input exits with 2.
