@@ -7,22 +7,25 @@ import ./manor { Spot, Stain }
 
 pub const minutes_per_action = 5
 
-// `house` is as the event left it. An event that the detective didn't choose has no action.
-pub data Event { time: Time, story: Text, house: House, action: Action? = none }
+// How an event came about. The cat's mischief and the start of the day are unbidden.
+pub type Origin = chosen(Action) | unbidden
+
+// `house` is as the event left it.
+pub data Event { time: Time, story: Text, house: House, origin: Origin = :unbidden }
 
 fn Event.dirtied_shoes(self) -> Bool { @house.soles is some(soles) and soles.since == @time }
 
 // The earliest time at which a camera sees this. An action that's only just beginning doesn't show,
 // but the cat strikes in an instant.
 fn Event.shows_from(self) -> Int {
-  if @action is none { @time } else { @time + 1 }
+  if @origin is :unbidden { @time } else { @time + 1 }
 }
 
 pub type Day { pub readonly diary: List<Event> } where diary.size > 0
   claim every event in @diary { is_settled(event.house) }
   claim @diary[0].house.soles is none
   claim every at in 1..@diary.size { follows(@diary[at - 1].house, @diary[at]) }
-  claim @diary[0].action is none and @diary[0].time == hours.morning
+  claim @diary[0].origin is :unbidden and @diary[0].time == hours.morning
   claim every event in @diary { event.shows_from() <= event.house.now }
   claim every later in 0..@diary.size {
     every at in 0..later { @diary[at].shows_from() <= @diary[later].shows_from() }
@@ -45,7 +48,9 @@ pub fn Day.house(self) -> read House { @diary[@diary.size - 1].house }
 
 pub fn Day.is_over(self) -> Bool { @house().now == hours.evening }
 
-pub fn Day.actions(self) -> List<Action> { @diary.filter_map(event => event.action) }
+pub fn Day.actions(self) -> List<Action> {
+  @diary.filter_map(event => if event.origin is :chosen(action) { some(action) } else { none })
+}
 
 pub fn Day.act(edit self, action: Action) {
   // A refused action takes no time and changes nothing.
@@ -55,9 +60,11 @@ pub fn Day.act(edit self, action: Action) {
   claim if succeeds {
     (old @diary).is_prefix_of(@diary)
       and @diary.size > (old @diary).size
-      and @diary[(old @diary).size].action == action
+      and @diary[(old @diary).size].origin == :chosen(action)
       and @diary[(old @diary).size].time == (old self).house().now
-      and every later in (old @diary).size + 1..@diary.size { @diary[later].action is none }
+      and every later in (old @diary).size + 1..@diary.size {
+        @diary[later].origin is not :chosen(_)
+      }
   }
 
   // Once a time has been reached, nothing changes what a camera saw then.
@@ -75,14 +82,16 @@ fn events_from(take house: House, action: Action) -> List<Event> {
 
   claim if succeeds {
     1 <= result.size <= 2
-      and result[0].action == action
+      and result[0].origin == :chosen(action)
       and result[0].time == (old house).now
       and follows(old house, result[0])
       and is_settled(result[0].house)
   }
 
   claim if succeeds and result.size == 2 {
-    result[1].action is none and follows(result[0].house, result[1]) and is_settled(result[1].house)
+    result[1].origin is :unbidden
+      and follows(result[0].house, result[1])
+      and is_settled(result[1].house)
   }
 
   claim if succeeds {
@@ -100,7 +109,7 @@ fn events_from(take house: House, action: Action) -> List<Event> {
   }
 
   var events: List<Event> = [
-    Event { time: start, story, house: House { ..house, now: end }, action },
+    Event { time: start, story, house: House { ..house, now: end }, origin: :chosen(action) },
   ]
   if start < hours.noon <= end {
     house.now = hours.noon
@@ -120,17 +129,19 @@ pub fn Day.finish(edit self) {
 
 // Takes back the last action and all that followed it. Returns false if there's none.
 pub fn Day.undo(edit self) -> Bool {
-  claim result == (old @diary).any(event => event.action is not none)
+  claim result == (old @diary).any(event => event.origin is :chosen(_))
   claim if result {
     @diary.is_prefix_of(old @diary)
       and @diary.size < (old @diary).size
-      and (old @diary)[@diary.size].action is not none
-      and every later in @diary.size + 1..(old @diary).size { (old @diary)[later].action is none }
+      and (old @diary)[@diary.size].origin is :chosen(_)
+      and every later in @diary.size + 1..(old @diary).size {
+        (old @diary)[later].origin is not :chosen(_)
+      }
   } else {
     identical(self, old self)
   }
 
-  last = @diary.find_last_where(event => event.action is not none) else return false
+  last = @diary.find_last_where(event => event.origin is :chosen(_)) else return false
   @diary.truncate(last)
   true
 }
@@ -141,7 +152,7 @@ fn Day.last_seen(self, time: Time) -> Int {
 
   // It sees every action begun before then and no other, and what else has happened up to then.
   claim every at, event in @diary {
-    (at <= result) == if event.action is none { event.time <= time } else { event.time < time }
+    (at <= result) == if event.origin is :unbidden { event.time <= time } else { event.time < time }
   }
 
   (@diary.find_where(event => event.shows_from() > time) else @diary.size) - 1

@@ -138,7 +138,7 @@ fn expect_it_works(notes: Notebook, lived: Day, spot: Spot, way: Way) {
 }
 
 fn Day.is_cats_work(self, spot: Spot) -> Bool {
-  @cause_of(spot) is some(at) and @diary[at].action is none
+  @cause_of(spot) is some(at) and @diary[at].origin is :unbidden
 }
 
 test "the longest errand can be run without a warning until ten past five" {

@@ -52,7 +52,7 @@ fn contradicted(notes: Notebook, lived: Day, spot: Spot) -> Text {
 fn photo_explained(lived: Day, photo: Photo) -> Text {
   so_far = lived.until(photo.time())
   var events = photo.room().spots().flat_map(spot => causes(so_far, spot))
-  if so_far.diary.find_last_where(event => event.action is not none) is some(last) {
+  if so_far.diary.find_last_where(event => event.origin is not :unbidden) is some(last) {
     events.push(last)
   }
 
