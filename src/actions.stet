@@ -103,13 +103,10 @@ fn wait_until(house: House, time: Time) -> Text {
   "You stand about, looking shrewd, until {hours.text(time)}."
 }
 
+// This is one step. The day breaks a longer walk into these.
 fn go(edit house: House, room: Room) -> Text {
   if room == house.here { fail refusal("You're in the {room.name} already.") }
-  if not house.here.adjoins(room) {
-    route = house.here.route_to(room).map(step => step.name).join(", then ")
-    fail refusal("One room at a time, since every step may leave a mark: {route}.")
-  }
-
+  if not house.here.adjoins(room) { fail refusal("The {room.name} isn't next door.") }
   house.here = room
   if house.trace(room.floor) is :spill(stain) {
     house.dirty_shoes(stain)

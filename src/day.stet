@@ -3,12 +3,13 @@ import ./actions { Action, Refusal }
 import ./hours { Time }
 import ./house { House }
 import ./laws
-import ./manor { Spot, Stain }
+import ./manor { Room, Spot, Stain }
 
 pub const minutes_per_action = 5
 
-// How an event came about. The cat's mischief and the start of the day are unbidden.
-pub type Origin = chosen(Action) | unbidden
+// How an event came about. A long walk has an event for each room, and those after the first are
+// onward. The cat's mischief and the start of the day are unbidden.
+pub type Origin = chosen(Action) | onward | unbidden
 
 // `house` is as the event left it.
 pub data Event { time: Time, story: Text, house: House, origin: Origin = :unbidden }
@@ -52,6 +53,11 @@ pub fn Day.actions(self) -> List<Action> {
   @diary.filter_map(event => if event.origin is :chosen(action) { some(action) } else { none })
 }
 
+// Returns the time at which a walk to this room would end, even if that's after six.
+pub fn arrival_in(house: House, room: Room) -> Int {
+  house.now + house.here.route_to(room).size * minutes_per_action
+}
+
 pub fn Day.act(edit self, action: Action) {
   // A refused action takes no time and changes nothing.
   claim if fails { identical(self, old self) }
@@ -74,7 +80,28 @@ pub fn Day.act(edit self, action: Action) {
     }
   }
 
-  @diary.append(events_from(@house(), action))
+  if action is :go(goal) and @house().here.route_to(goal).size > 1 {
+    @walk(goal)
+  } else {
+    @diary.append(events_from(@house(), action))
+  }
+}
+
+// Each room goes in the diary just as if it had been typed by itself, apart from its origin.
+fn Day.walk(edit self, goal: Room) {
+  if arrival_in(@house(), goal) > hours.evening {
+    fail Refusal { reason: "There isn't time to get there before six." }
+  }
+
+  route = @house().here.route_to(goal)
+  for at, room in route {
+    var events = events_from(@house(), :go(room)) catch _ {
+      panic("a route goes door by door, and there's time for all of it")
+    }
+
+    events[0].origin = if at == 0 { :chosen(:go(goal)) } else { :onward }
+    @diary.append(events)
+  }
 }
 
 fn events_from(take house: House, action: Action) -> List<Event> {
@@ -151,6 +178,7 @@ fn Day.last_seen(self, time: Time) -> Int {
   claim 0 <= result < @diary.size
 
   // It sees every action begun before then and no other, and what else has happened up to then.
+  // Each room of a long walk counts by itself.
   claim every at, event in @diary {
     (at <= result) == if event.origin is :unbidden { event.time <= time } else { event.time < time }
   }

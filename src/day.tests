@@ -91,6 +91,33 @@ test "undo takes back an action along with the cat's mischief" {
   expect not day.undo()
 }
 
+test "a long walk leaves the house as its rooms do one by one, and one undo takes it back" {
+  (start, goal) = (each(Room.all), each(Room.all))
+  if start == goal { return }
+
+  // This leaves a spill in the kitchen, and jam on the shoes.
+  var before = lived([:go(:kitchen), :daub(:jam, :kitchen_floor)])
+  if start != :kitchen { before.act(:go(start)) }
+  before.act(:wait_until(each(10 * 60, 11 * 60 + 45, 11 * 60 + 50, 11 * 60 + 58, 17 * 60 + 45)))
+
+  var walked = copy before, stepped = copy before
+  walked.act(:go(goal))
+  for room in start.route_to(goal) { stepped.act(:go(room)) }
+  expect walked.diary.map(event => (event.time, event.story, event.house))
+    == stepped.diary.map(event => (event.time, event.story, event.house))
+  expect walked.actions() == before.actions() + [:go(goal)]
+  expect walked.undo() and walked == before
+}
+
+test "a long walk has to end by six, but a step next door only has to begin before it" {
+  expect lived([:go(:study), :wait_until(17 * 60 + 45), :go(:garden)]).is_over()
+  expect lived([:go(:study), :wait_until(17 * 60 + each(46..60)), :go(:garden)]) fails Refusal {
+    reason: "There isn't time to get there before six.",
+  }
+
+  expect lived([:wait_until(17 * 60 + 59), :go(:kitchen)]).is_over()
+}
+
 test "the cause is the event that lasted" {
   day = lived([
     :go(:study),

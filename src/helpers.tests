@@ -43,6 +43,7 @@ pub fn whim(edit rng: Rng, house: House) -> Action {
     23 => :set_clock(rng.below(12 * 60))
     24 => :wind_clock
     25 => :wait_until((house.now + rng.between(-2, 12)).clamp(9 * 60, 18 * 60))
+    26 | 27 => :go(pick(edit rng, Room.all))
     else => :go(lean(edit rng, Room.all.filter(room => house.here.adjoins(room)), Room.all))
   }
 }

@@ -74,17 +74,13 @@ fn cat_warning(notes: Notebook, house: House) -> Text? {
 
 // Fetching or carrying the cat can spoil a photograph, so that's only advised for after the last.
 fn cat_remedy(notes: Notebook, house: House, room: Room) -> Text {
-  if arrival_in(house, room) >= hours.noon { return "UNDO until there's time to TAKE him." }
+  if day.arrival_in(house, room) >= hours.noon { return "UNDO until there's time to TAKE him." }
   last = notes.photos_due(house).last() else return "TAKE him before then."
-  if arrival_in(last.scene, room) >= hours.noon {
+  if day.arrival_in(last.scene, room) >= hours.noon {
     return "Taking him would stop that, but may spoil a photograph."
   }
 
   "TAKE him before then. Leave that until photograph {last.number} has come out."
-}
-
-fn arrival_in(house: House, room: Room) -> Int {
-  house.now + house.here.route_to(room).size * day.minutes_per_action
 }
 
 fn is_at_risk(foreseen: House, house: House, spot: Spot) -> Bool {
@@ -200,7 +196,7 @@ fn ways_to_tread(notes: Notebook, house: House, goal: Room, stain: Stain) -> Lis
 
 fn ways_to_stop(house: House, dial: Dial) -> List<Way> {
   time = hours.time_shown(dial) else return [:set_clock]
-  arrival = arrival_in(house, :hall)
+  arrival = day.arrival_in(house, :hall)
   then = if time < hours.noon { house } else { left_to_cat(house) }
   if arrival > time or time == hours.evening or then.trace(:clock) != :plain { return [:set_clock] }
   [if arrival == time { :stop_on_arrival } else { :wait_and_stop }, :set_clock]

@@ -51,6 +51,15 @@ const doors: List<(Room, Room)> = [
   (:kitchen, :garden),
 ]
 
+// The rooms that are passed through on the way to one that isn't next door.
+table rooms_between(start: Room, goal: Room) -> List<Room> {
+  :hall               | :garden             => [:kitchen]
+  :garden             | :hall               => [:kitchen]
+  :study or :bathroom | :garden             => [:hall, :kitchen]
+  :garden             | :study or :bathroom => [:kitchen, :hall]
+  _                   | _                   => [:hall]
+}
+
 const floors: List<Spot> = [
   :hall_floor,
   :study_floor,
@@ -108,6 +117,10 @@ fn Model.floor(self) -> Spot {
 
 fn Model.sees(self, spot: Spot) -> Bool { room_of(spot) == @here }
 
+fn Model.is_next_to(self, room: Room) -> Bool {
+  doors.has((@here, room)) or doors.has((room, @here))
+}
+
 fn Model.has(self, item: Item) -> Bool { @place(item) == :carried or @place(item) == :loose(@here) }
 
 fn Model.can_reach_into(self, nook: Spot) -> Bool {
@@ -123,7 +136,8 @@ fn is_pigment(item: Item) -> Bool { stain_of(item) is not none and item != :jug 
 pub fn Model.allows(self, action: Action) -> Bool {
   if @now == 18 * 60 { return false }
   match action {
-    :go(room) => doors.has((@here, room)) or doors.has((room, @here))
+    :go(room) if @is_next_to(room) => true
+    :go(room) => room != @here and @now + 5 * (rooms_between(@here, room).size + 1) <= 18 * 60
     :pick_up(item) =>
       @place(item) == :loose(@here) or (@place(item) is :inside(nook) and @can_reach_into(nook))
     :drop(item) => @place(item) == :carried
@@ -158,6 +172,14 @@ pub fn Model.allows(self, action: Action) -> Bool {
 
 // Takes an action that's allowed, and lets the time pass.
 pub fn Model.act(edit self, action: Action) {
+  if action is :go(goal) and not @is_next_to(goal) {
+    for room in rooms_between(@here, goal) { @step(:go(room)) }
+  }
+
+  @step(action)
+}
+
+fn Model.step(edit self, action: Action) {
   before = copy self
   @events += 1
   @apply(action)
