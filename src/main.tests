@@ -58,7 +58,7 @@ test "the game in README.md plays as it says, and a refused line costs no time" 
 // after "> ".
 const transcripts: [(Str, Str)] = embed "../test/transcripts/"
 
-test "whole games with photographs play word for word as their transcripts" with scenarios {
+test "whole games play word for word as their transcripts" with scenarios {
   (options, some(game)) =
     transcripts[each(0..transcripts.size)].1.cut('\n') else panic("it's empty")
   var typed = "", printed = ""
