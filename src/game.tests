@@ -351,6 +351,19 @@ test "one wait can pass several photographs, and only opened ones click" {
     """
 }
 
+test "a photograph that's taken on the way clicks at the end of the walk" {
+  var game = ming_case()
+  expect game.type_in(["x photo 1", "sleep", "garden", "wait until 9:35", "study"]) == """
+    You walk into the kitchen.
+    You walk into the hall.
+    You walk into the study.
+    Lying about just now: the ink.
+    Exits: hall (east).
+    * Click. Photograph 1 didn't come out as you saw it.
+    """
+  expect game.type_in(["undo", "notes"]) == first_photo
+}
+
 test "every clue isn't said to hold while a photograph is due, or has failed" {
   var game = ming_case()
   _ = game.type_in(["east", "x vase", "x photo 1", "sleep", "east"])

@@ -38,6 +38,12 @@ test "a photograph is judged by its own moment" {
   expect smashed_vase().outcome(lived(actions)) == outcome
 }
 
+test "a photograph in the middle of a long walk shows only as far as I'd got" {
+  walk = lived([:go(:study), :go(:garden)])
+  expect Photo { number: 1, scene: lived([:dance, :dance]).house() }.outcome(walk) == :right
+  expect Photo { number: 1, scene: lived([:go(:garden)]).house() }.outcome(walk) == :failed
+}
+
 test "something extra in my hands or on my shoes spoils a photograph" {
   photo = Photo { number: 1, scene: lived([:go(:parlour), :dance]).house() }
   expect photo.outcome(lived([:stop_clock, :go(:parlour)])) == :right

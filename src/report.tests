@@ -119,6 +119,15 @@ test "footprints are blamed on the last thing to dirty the shoes, even with the 
     """
 }
 
+test "a spill and footprints on one long walk are each told by their own room and time" {
+  lived = day.replay([:go(:kitchen), :daub(:jam, :kitchen_floor), :go(:garden), :go(:study)])
+  expect explained(lived, :study_floor) == """
+    There are jammy footprints on the study floor.
+        At 9:15: You walk into the kitchen, and straight through the spilt jam.
+        At 9:25: You walk into the study, leaving jammy footprints, which use up the last of the jam.
+    """
+}
+
 test "footprints that were danced out of a spill owe nothing to the shoes" {
   expect explained(day.replay(pond_then_puddle + [:dance]), :kitchen_floor) == """
     There are wet footprints on the kitchen floor.
@@ -270,6 +279,14 @@ test "a photograph is explained by what had happened by then, each event once an
         At 9:10: You march up and down in the begonias until they lie flat. Your shoes are now muddy.
         At 9:15: You put the gnome in the pond. The goldfish ask no questions.
         At 9:20: You dance a solitary foxtrot round the garden, leaving muddy footprints.
+    """
+}
+
+test "a photograph in the middle of a long walk is explained by the room that it shows" {
+  photo = photo_after(1, [:dance, :dance, :go(:kitchen)])
+  expect photo_explained(day.replay([:go(:study), :go(:garden)]), photo) == """
+    Photograph 1 shows you in the kitchen at 9:15.
+        At 9:10: You walk into the kitchen.
     """
 }
 
