@@ -58,20 +58,21 @@ pub fn arrival_in(house: House, room: Room) -> Int {
   house.now + house.here.route_to(room).size * minutes_per_action
 }
 
+spec fn adds(before: Day, action: Action, after: Day) -> Bool {
+  known = before.diary.size
+  before.diary.is_prefix_of(after.diary)
+    and after.diary.size > known
+    and after.diary[known].origin == :chosen(action)
+    and after.diary[known].time == before.house().now
+    and every later in known + 1..after.diary.size { after.diary[later].origin is not :chosen(_) }
+}
+
 pub fn Day.act(edit self, action: Action) {
   // A refused action takes no time and changes nothing.
   claim if fails { identical(self, old self) }
 
   // One that's allowed is added to the diary, at the time that was shown, and rewrites none of it.
-  claim if succeeds {
-    (old @diary).is_prefix_of(@diary)
-      and @diary.size > (old @diary).size
-      and @diary[(old @diary).size].origin == :chosen(action)
-      and @diary[(old @diary).size].time == (old self).house().now
-      and every later in (old @diary).size + 1..@diary.size {
-        @diary[later].origin is not :chosen(_)
-      }
-  }
+  claim if succeeds { adds(old self, action, self) }
 
   // Once a time has been reached, nothing changes what a camera saw then.
   claim every time: Time {
@@ -89,12 +90,18 @@ pub fn Day.act(edit self, action: Action) {
 
 // Each room goes in the diary just as if it had been typed by itself, apart from its origin.
 fn Day.walk(edit self, goal: Room) {
+  proved require @house().here.route_to(goal).size > 1
+
+  claim if succeeds { adds(old self, :go(goal), self) }
+
   if arrival_in(@house(), goal) > hours.evening {
     fail Refusal { reason: "There isn't time to get there before six." }
   }
 
   route = @house().here.route_to(goal)
   for at, room in route {
+    invariant if at == 0 { identical(self, old self) } else { adds(old self, :go(goal), self) }
+
     var events = events_from(@house(), :go(room)) catch _ {
       panic("a route goes door by door, and there's time for all of it")
     }
