@@ -67,12 +67,31 @@ spec fn adds(before: Day, action: Action, after: Day) -> Bool {
     and every later in known + 1..after.diary.size { after.diary[later].origin is not :chosen(_) }
 }
 
+spec fn after_steps(house: House, rooms: [Room]) -> House {
+  last = rooms.last() else return house
+  before = after_steps(house, rooms[..rooms.size - 1])
+  if not is_settled(before) { return before }
+  events = events_from(before, :go(last)) catch _ { return before }
+  events.last()?.house else before
+}
+
 pub fn Day.act(edit self, action: Action) {
   // A refused action takes no time and changes nothing.
   claim if fails { identical(self, old self) }
 
   // One that's allowed is added to the diary, at the time that was shown, and rewrites none of it.
   claim if succeeds { adds(old self, action, self) }
+
+  // Near or far, a walk leaves the house, and so the time, as its rooms do one by one.
+  claim if succeeds and action is :go(goal) {
+    identical(@house(), after_steps((old self).house(), (old self).house().here.route_to(goal)))
+  }
+
+  // A long one takes five minutes a room, and is refused just if it would end after six.
+  claim if action is :go(goal) and (old self).house().here.route_to(goal).size > 1 {
+    end = (old self).house().now + 5 * (old self).house().here.route_to(goal).size
+    if end > 18 * 60 { fails } else { succeeds and @house().now == end }
+  }
 
   // Once a time has been reached, nothing changes what a camera saw then.
   claim every time: Time {
@@ -90,10 +109,6 @@ pub fn Day.act(edit self, action: Action) {
 
 // Each room goes in the diary just as if it had been typed by itself, apart from its origin.
 fn Day.walk(edit self, goal: Room) {
-  proved require @house().here.route_to(goal).size > 1
-
-  claim if succeeds { adds(old self, :go(goal), self) }
-
   if arrival_in(@house(), goal) > hours.evening {
     fail Refusal { reason: "There isn't time to get there before six." }
   }
@@ -101,6 +116,8 @@ fn Day.walk(edit self, goal: Room) {
   route = @house().here.route_to(goal)
   for at, room in route {
     invariant if at == 0 { identical(self, old self) } else { adds(old self, :go(goal), self) }
+    invariant @house().now == (old self).house().now + at * minutes_per_action
+    invariant identical(@house(), after_steps((old self).house(), route[..at]))
 
     var events = events_from(@house(), :go(room)) catch _ {
       panic("a route goes door by door, and there's time for all of it")
@@ -178,6 +195,15 @@ pub fn Day.undo(edit self) -> Bool {
   last = @diary.find_last_where(event => event.origin is :chosen(_)) else return false
   @diary.truncate(last)
   true
+}
+
+// One undo after any action, however long a walk it is, leaves the day as it was before.
+pub fn one_undo_is_enough(before: Day, action: Action) -> Bool {
+  claim result
+
+  var day = copy before
+  day.act(action) catch _ { return true }
+  day.undo() and day == before
 }
 
 // Returns the position in the diary of the last event that a camera sees at this time.
