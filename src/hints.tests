@@ -17,7 +17,13 @@ fn Day.type_in(edit self, line: Str) {
   @act(action)
 }
 
+// About half of the walks that there's time for are typed as one line.
 fn Day.walk_to(edit self, goal: Room) {
+  if @diary.size % 2 == 0 and @house().now < day.arrival_in(@house(), goal) <= hours.evening {
+    @type_in("go to the {goal.name}")
+    return
+  }
+
   for room in @house().here.route_to(goal) { @type_in("go to the {room.name}") }
 }
 

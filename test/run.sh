@@ -38,6 +38,16 @@ grep -q 'The mirror says IN ON WITH' out
 grep -q '^You opened 3 of the 3 photographs' out
 grep -q '^No paradoxes' out
 
+# And in a day of nothing but the longest walks, each of them taken back once, which ends at six.
+{
+  printf 'x photo 1\nx photo 2\nx photo 3\nsleep\nwest\ntake ink\nbathroom\nrun bath\nwrite '
+  yes 'in on with' | head -n 100000 | tr '\n' ' '
+  echo
+  for _ in $(seq 17); do printf 'garden\nundo\ngarden\nbathroom\nundo\nbathroom\n'; done
+} | "$PROGRAM" --case 12 > out
+grep -q '^\[5:45, garden\]' out
+grep -q 'The mirror says IN ON WITH' out
+
 # Input that can't be read, such as a folder, ends the game with exit code 2.
 status=0
 "$PROGRAM" --case 1 < . > out 2> errors || status=$?
