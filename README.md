@@ -36,6 +36,9 @@ Its report begins:
         At 10:55: You give the clock a thoughtful kick. The clock coughs, and
         stops at 10:55.
 
+On the second day, `go to garden` walks you all the way there, at five minutes a room, and dirty
+shoes mark the floors on the way. One `undo` takes back the whole walk.
+
 The more of the case's traces you examine, the higher the rank you can earn.
 
 If you dare, `examine photo 1`, 2 or 3 on the first day. Each photograph shows a moment of tomorrow:
@@ -57,7 +60,8 @@ true as well. The top rank, Commissioner, takes all three. NOTES.md has the fine
   of its details. A typed line opens one only if it has a verb for examining, and then just "photo"
   or "photograph" and that number, apart from fillers. Which words are fillers is only tested.
 - The camera sees every action begun before its time and no other, and the cat's mischief only from
-  the time that the diary gives it. That this is noon is only tested.
+  the time that the diary gives it. That this is noon is only tested. Each room of a long walk counts
+  by itself here, and the times that the diary gives to those after the first are only tested.
 - A photograph is due until its time. Then it's right just if the camera sees you in its room, with
   the same things carried, the same stain on your shoes, and every detail there as it shows. No
   later action changes what the camera saw.
@@ -67,7 +71,11 @@ true as well. The top rank, Commissioner, takes all three. NOTES.md has the fine
 - Footprints can always be traced to an event that dirtied your shoes with their stain, and the
   shoes were neither cleaned nor dirtied again in between. Which actions dirty them is only tested.
 - An action is added to the end of the diary, and taking one back removes just the last action and
-  what followed it. That `undo` and the other commands reach those steps is only tested.
+  what followed it. That leaves the day exactly as it was before, even after a long walk. That
+  `undo` and the other commands reach those steps is only tested.
+- A long walk leaves the house, footprints and all, as the rooms of its route do one by one, and ends
+  at the same time. It takes five minutes a room, and is refused just if it would end after six.
+  Which route it takes, and what's printed, are only tested.
 - No action changes a detail outside the room where it ends, or mends what's smashed, flattened or
   eaten. A hiding place holds one item at most. On his turn, the cat changes one detail at most, in
   the room where he's loose.
@@ -88,7 +96,7 @@ true as well. The top rank, Commissioner, takes all three. NOTES.md has the fine
   events that the model blames. Only some of the actions' stories have their wording checked.
 - Every case's photographs show the moments that the model gives. On two thousand random days with
   `undo`, they come out as the model says, and the report tells just the events that it blames.
-  Seven whole games, in test/transcripts, are checked word for word.
+  Thirteen whole games, in test/transcripts, are checked word for word.
 - What hints and notes say of photographs. The advice to take the cat is tried from every room
   before noon, and doesn't cost the photograph that's due.
 - On three thousand random days, each piece of advice about a clue works when it's typed in, and
@@ -104,6 +112,7 @@ true as well. The top rank, Commissioner, takes all three. NOTES.md has the fine
 
 - Each time a case starts, its clues are made by playing its day. If an action were refused, the
   game would stop with an error.
+- If a step of a long walk were refused on the way, the game would stop with an error.
 - A message on the mirror has no small letters or punctuation, apart from a colon.
 
 ## The code
