@@ -47,43 +47,58 @@ true as well. The top rank, Commissioner, takes all three. NOTES.md has the fine
 
 ## What's proved
 
+These rules share three gaps, which are only tested: how a line is split into words and what each
+word means, that the second day's commands and the report use these rules, and all that's printed.
+
+### Commands
+
+- A line that's refused changes nothing in the game, including the time. Looking, examining, notes
+  and hints take no time and move nothing. That a sensible line is accepted is only tested.
+- A line is taken for `sleep`, `finish` or `quit` only if no word follows its verb but "please" and
+  those of "the day", "to bed" and "to sleep". That other verbs aren't taken for them is only tested.
+
+### Clues
+
 - A detail becomes a clue just when you examine it, in its room, on the first day. No command
   removes a clue or changes what it demands.
 - A typed line makes a clue only if it has a verb for examining, names that detail (or says "floor"
-  or "all", with no direction), and names no other room. Splitting a line into words, and what each
-  word means, are only tested. So is which detail is meant when a line names two.
-- A line is taken for `sleep`, `finish` or `quit` only if no word follows its verb but "please" and
-  those of "the day", "to bed" and "to sleep".
-- The paradoxes at six are exactly the clues that the house doesn't bear out. So an unexamined
-  detail is never one, and two days that agree on the examined details have the same ones.
-- A photograph is bound just when you examine it on the first day, and for good. That makes no clue
-  of its details. A typed line opens one only if it has a verb for examining, and then just "photo"
-  or "photograph" and that number, apart from fillers. Which words are fillers is only tested.
-- The camera sees every action begun before its time and no other, and the cat's mischief only from
-  the time that the diary gives it. That this is noon is only tested. Each room of a long walk counts
-  by itself here, and the times that the diary gives to those after the first are only tested.
-- A photograph is due until its time. Then it's right just if the camera sees you in its room, with
-  the same things carried, the same stain on your shoes, and every detail there as it shows. No
-  later action changes what the camera saw.
-- The photographs that are picked as paradoxes are exactly the opened ones that failed.
-- The event that's picked to explain a clue did change that detail to how it ended up, and nothing
-  changed it afterward. If no event is picked, the detail was the same all day.
-- Footprints can always be traced to an event that dirtied your shoes with their stain, and the
-  shoes were neither cleaned nor dirtied again in between. Which actions dirty them is only tested.
-- An action is added to the end of the diary, and taking one back removes just the last action and
-  what followed it. That leaves the day exactly as it was before, even after a long walk. That
-  `undo` and the other commands reach those steps is only tested.
+  or "all", with no direction), and names no other room. Which detail is meant when a line names two
+  is only tested.
+- Photographs aside, the paradoxes are exactly the clues that the house doesn't bear out. So an
+  unexamined detail is never one, and two days that agree on the examined details have the same ones.
+
+### Photographs
+
+- A photograph has to come true just when you've opened it on the first day, and it can't be sealed
+  again. Opening it makes no clue of its details.
+- A typed line opens one only if it has a verb for examining, and then just "photo" or "photograph"
+  and that number, apart from words such as "the" and "please".
+- A photograph is judged once its time has come. It's right just if the camera sees you in its room,
+  with the same things carried, the same stain on your shoes, and every detail there as it shows.
+  Those that you opened and that failed are paradoxes, and no others are.
+- The camera sees every action begun before its time and no other. Each room of a long walk counts
+  by itself, and the cat's mischief shows only once it has happened. No later action changes what the
+  camera saw. That the cat strikes at noon, and when a walk's later rooms begin, are only tested.
+
+### The second day
+
+- An action changes details only in the room where it ends, or on a long walk, in the rooms that it
+  enters. On his turn, the cat changes one detail at most, in the room where he's loose.
+- No action mends what's smashed, flattened or eaten. A hiding place holds one item at most.
 - A long walk leaves the house, footprints and all, as the rooms of its route do one by one, and ends
   at the same time. It takes five minutes a room, and is refused just if it would end after six.
-  Which route it takes, and what's printed, are only tested.
-- No action changes a detail outside the room where it ends, or mends what's smashed, flattened or
-  eaten. A hiding place holds one item at most. On his turn, the cat changes one detail at most, in
-  the room where he's loose.
+  Which route it takes, and that this leads where you asked, are only tested.
+- Taking back an action leaves the day exactly as it was before, even after a long walk.
+
+### The report
+
+- The event that explains a clue did change that detail to how it ended up, and nothing changed it
+  afterward. If no event explains it, the detail was the same all day.
+- Footprints can always be traced to an event that dirtied your shoes with their stain, and the
+  shoes were neither cleaned nor dirtied again in between. Which actions dirty them is only tested.
 - The top two ranks take every trace and no paradox, and Commissioner all three photographs too.
   Any paradox ranks below every game without one, and doing better never ranks lower. Counting the
   traces, photographs and paradoxes for it is only tested.
-- A line that's refused changes nothing in the game, including the time. Looking, examining, notes
-  and hints take no time and move nothing. That a sensible line is accepted is only tested.
 
 ## What's only tested
 
@@ -98,7 +113,8 @@ true as well. The top rank, Commissioner, takes all three. NOTES.md has the fine
   `undo`, they come out as the model says, and the report tells just the events that it blames.
   Thirteen whole games, in test/transcripts, are checked word for word.
 - What hints and notes say of photographs. The advice to take the cat is tried from every room
-  before noon, and doesn't cost the photograph that's due.
+  before noon, and doesn't cost the photograph that's due, if he's loose at that moment. It does
+  cost one that shows him carried, which is a bug (see REVIEWS.md).
 - On three thousand random days, each piece of advice about a clue works when it's typed in, and
   ruins no other clue for good, unless the cat or the hour gets in the way and the hint warned of
   that.
