@@ -54,3 +54,81 @@ give this advice at nine o'clock though a photograph shows him carried. In case 
 - Nearly every Unicode character on the mirror, invalid UTF-8, CR LF, no last newline, wrong
   options, and the game's own output as its input.
 - A 5 MB word, an 80 MB line, and 100,000 walks and undos. None took over two seconds.
+
+## 2027-01-07, a second look (15866fc)
+
+The code is the same as in the review above, so its bug is still open.
+
+### Bug: the notes say that a detail "has to stay so" when a photograph needs it changed
+
+Type this into `tmp/main --case 169`:
+
+    x doormat
+    x photo 1
+    sleep
+
+**What it did.** The list at dawn, and `notes`, make two demands that can't both be met:
+
+    True now, and has to stay so:
+      - There is nothing under the doormat.
+    Photograph 1 shows you in the hall at 9:20.
+      - You're carrying nothing but your notebook. Your shoes are clean.
+      - The hall floor is clean.
+      - The clock is ticking.
+      - The jam is under the doormat.
+
+The case looks impossible. Leaving the doormat alone, as told, fails the photograph and brings a
+paradox and a fine.
+
+**The right answer.** It shouldn't say that the doormat has to stay empty. By NOTES.md, a clue only
+has to be true at six, and here every winning day has to fill the doormat and empty it again.
+`south`, `take jam`, `north`, `put jam under doormat`, `take jam`, `finish` ends with no paradox.
+The owner's cases have this heading word for word, but no photograph contradicts it in them.
+
+**How often.** With every detail examined and all three photographs opened, the list at dawn
+contradicts itself in 237 of the 9,999 cases, always about a hiding place.
+
+### Bug: a hint also says to leave the cat when a photograph shows him in a hiding place
+
+This is akin to the first review's bug, but no photograph here shows him carried, so a fix for just
+that would miss it. Type this into `tmp/main --case 107`:
+
+    kitchen
+    x cake
+    x photo 1
+    sleep
+    hint
+
+**What it did.**
+
+    Photograph 1 is due at 10:15, in the parlour. Still to come true:
+      - The cat is in the piano.
+    Mind the cat, who's loose in the kitchen, and will get at the cake at noon.
+    TAKE him before then. Leave that until photograph 1 has come out.
+
+Doing as it says (`east`, `wait until 10:15`, `kitchen`, `take cat`, `finish`) fails the photograph.
+
+**The right answer.** By rule 8 it shouldn't say to leave him, since he has to be taken to get into
+the piano. `south`, `take cat`, `parlour`, `put cat in piano`, `finish` ends with no paradox.
+
+**How often.** With everything examined and opened, 85 cases do this at nine o'clock, on top of the
+887 above. Another is case 346, where it's the third photograph.
+
+### For the owner to decide
+
+- **More lines bind, for good, a detail that wasn't meant.** On the first day, `examine the prints
+  on the poker` and `x the mess on my shoes` bind the room's floor. `crack the teapot` and `force
+  the piano` bind those, where other attempts to touch things are refused.
+- **A fraction in a wait is misread.** At 9:00, `wait .5 hours` waits until 2:00, and `wait 1½
+  hours` until 10:00. `undo` takes these back, unless they reach six.
+
+### Tried, with nothing found
+
+- 2,000 games of 1,100 random lines, made from the game's own words. None crashed or printed a line
+  that was too wide, and each had the same report once the lines that did nothing were left out.
+- 21,000 random ways of asking to walk, against a build from before long walks (57a858b). Each
+  answer was the same, or else the old refusal had become a walk along just the route that it named.
+- The owner's 13 cases, through the built program.
+- Play on a real terminal and through pipes, with a line sent in pieces, Ctrl-D, Ctrl-C, a stop and
+  resume, non-blocking or closed input, a byte-order mark and NUL bytes. Output to a full disk ends
+  the game with a message and exit code 101.
