@@ -371,6 +371,37 @@ test "every clue isn't said to hold while a photograph is due, or has failed" {
   expect game.respond("sing").ends_with("* Just as you saw it: the vase.")
 }
 
+// Returns the moments that a heading in the notes speaks of. One that sets no time by which it's
+// done with speaks of the whole day.
+fn moments_under(heading: Str, lived: Day) -> List<House> {
+  last = vocabulary.words(heading).last() else panic("a heading has words")
+  minutes = if last == "six" { some(hours.evening) } else { hours.parse(last) }
+  time = minutes else return lived.diary.map(event => event.house)
+  var moments: List<House> = [lived.house_at(hours.Time(time))]
+  if heading.starts_with("True now") { moments.push(House {}) }
+  moments
+}
+
+test "a case's own day meets every demand that the notes make at dawn" {
+  for number in 1..=500 {
+    case = cases.generate(number)
+    var game = Game.new(case), moments = List<House>()
+    for room in Room.all { _ = game.type_in([room.name, "x all"]) }
+    for line in game.type_in(["x photo 1", "x photo 2", "x photo 3", "sleep", "notes"]).lines() {
+      demand = line.strip_prefix("  - ") else {
+        moments = moments_under(line, day.replay(case.script))
+        continue
+      }
+
+      for house in moments {
+        truths =
+          [prose.inventory(house)] + Spot.all.map(spot => prose.trace(spot, house.trace(spot)))
+        expect (number, demand, truths.has(demand)) == (number, demand, true)
+      }
+    }
+  }
+}
+
 // A photograph as the rulebook has it.
 data Wanted { number: Int, time: Int, view: View }
 
