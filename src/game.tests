@@ -200,7 +200,7 @@ test "the game remarks on clues as they're made and spoiled" {
     .contains("not how you saw the clock")
   expect game.type_in(["east", "sing"]).contains("Just as you saw it: the vase")
   expect game.respond("notes") == """
-    True now, and has to stay so:
+    True now, and has to be true at six:
       - The vase is smashed.
     Has to come true by six:
       - The clock is ticking.

@@ -107,7 +107,7 @@ pub fn clues_tomorrow(notes: Notebook, lived: Day) -> Text {
   met = notes.clues.filter(spot => not unmet.has(spot))
   var lists = List<Text>()
   if not met.is_empty() {
-    lists.push("True now, and has to stay so:{bullets(notes, met)}")
+    lists.push("True now, and has to be true at six:{bullets(notes, met)}")
   }
 
   if not unmet.is_empty() {

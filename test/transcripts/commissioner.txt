@@ -148,7 +148,7 @@ Each action takes five minutes. At noon the cat will wreck something wherever
 he's loose, and just now he's in the kitchen with the cake. NOTES shows what
 has to come true, HINT suggests how, and FINISH skips to the evening.
 
-True now, and has to stay so:
+True now, and has to be true at six:
   - The study floor is clean.
   - The ruby is in the safe.
   - The window is whole.

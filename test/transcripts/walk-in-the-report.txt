@@ -59,7 +59,7 @@ Each action takes five minutes. At noon the cat will wreck something wherever
 he's loose, and just now he's in the kitchen with the cake. NOTES shows what
 has to come true, HINT suggests how, and FINISH skips to the evening.
 
-True now, and has to stay so:
+True now, and has to be true at six:
   - The hall floor is clean.
 Has to come true by six:
   - There are wet footprints on the kitchen floor.
