@@ -1,0 +1,115 @@
+$ --case 13
+TOMORROW'S FOOTPRINTS
+Case 13: The Last of the Mings
+
+The telegram said SOMETHING DREADFUL WILL HAVE HAPPENED TO THE VASE STOP COME
+YESTERDAY. So here you are at Foregone Manor, a day early, and the evidence
+has got here first.
+
+Whatever you EXAMINE today has to be true at six tomorrow evening, even if
+it's only that a thing is unharmed. Whatever you don't examine is free. When
+you've seen as much as you dare, SLEEP. (HELP lists the commands.)
+
+Three sealed photographs came with the telegram, taken tomorrow at 9:35, 10:15
+and 11:25. EXAMINE PHOTO 1, 2 or 3, and that moment has to come true as well.
+
+HALL
+Black and white tiles, a doormat that stops short of saying WELCOME, and a
+grandfather clock.
+Lying about just now: the key and the hat.
+Exits: kitchen (south), parlour (east), study (west), bathroom (up).
+Tomorrow shimmers about the hall floor and the clock.
+
+[today, hall]
+> kitchen
+KITCHEN
+Cook has left the anniversary cake on the table, beside a teapot built for
+forty.
+Lying about just now: the flour, the jam, the kipper and the cat.
+Exits: hall (north), garden (east).
+Tomorrow shimmers about the kitchen floor.
+
+[today, kitchen]
+> x cake
+The cake is untouched.
+* Noted, and now it has to come true. (1 clue)
+
+[today, kitchen]
+> x photo 1
+Photograph 1 shows you in the kitchen at 9:35.
+  - You're carrying nothing but your notebook. Your shoes are clean.
+  - The kitchen floor is clean.
+  - The cake is untouched.
+  - There is nothing in the teapot.
+* Noted, and now it has to come true.
+
+[today, kitchen]
+> x photo 3
+Photograph 3 shows you in the hall at 11:25.
+  - You're carrying the jam and the cat. Your shoes are clean.
+  - There are wet footprints on the hall floor.
+  - The clock has stopped at 11:05.
+  - There is nothing under the doormat.
+* Noted, and now it has to come true.
+
+[today, kitchen]
+> sleep
+TOMORROW
+
+Nine o'clock. The house is spotless, the family is out until six, and no
+criminal has turned up. It dawns on you who is going to have to do it all.
+
+Each action takes five minutes. At noon the cat will wreck something wherever
+he's loose, and just now he's in the kitchen with the cake. NOTES shows what
+has to come true, HINT suggests how, and FINISH skips to the evening.
+
+True now, and has to be true at six:
+  - The cake is untouched.
+Photograph 1 shows you in the kitchen at 9:35.
+  - You're carrying nothing but your notebook. Your shoes are clean.
+  - The kitchen floor is clean.
+  - The cake is untouched.
+  - There is nothing in the teapot.
+Photograph 3 shows you in the hall at 11:25.
+  - You're carrying the jam and the cat. Your shoes are clean.
+  - There are wet footprints on the hall floor.
+  - The clock has stopped at 11:05.
+  - There is nothing under the doormat.
+
+HALL
+Black and white tiles, a doormat that stops short of saying WELCOME, and a
+grandfather clock.
+Lying about just now: the key and the hat.
+Exits: kitchen (south), parlour (east), study (west), bathroom (up).
+
+[9:00, hall]
+> hint
+Photograph 1 is due at 9:35, in the kitchen. The rest of it is true for now.
+Mind the cat, who's loose in the kitchen, and will get at the cake at noon.
+He's needed for photograph 3, but taking him may spoil an earlier one.
+
+[9:00, hall]
+> south
+You walk into the kitchen.
+Lying about just now: the flour, the jam, the kipper and the cat.
+Exits: hall (north), garden (east).
+
+[9:05, kitchen]
+> wait until 9:35
+You stand about, looking shrewd, until 9:35.
+* Click. Photograph 1 came out just as you saw it.
+
+[9:35, kitchen]
+> hint
+Photograph 3 is due at 11:25, in the hall. Still to come true:
+  - You're carrying the jam and the cat. Your shoes are clean.
+  - There are wet footprints on the hall floor.
+  - The clock has stopped at 11:05.
+Mind the cat, who's loose in the kitchen, and will get at the cake at noon.
+TAKE him before then. He's needed for photograph 3.
+
+[9:35, kitchen]
+> quit
+You leave tomorrow to fend for itself.
+
+That was case 13. To try it again, start the game with --case 13.
