@@ -69,18 +69,40 @@ fn cat_warning(notes: Notebook, house: House) -> Text? {
   }
 
   spot = try at_risk.first()
-  "Mind the cat, who's loose in the {spot.room.name}, and will get at the {spot.noun} at noon. {cat_remedy(notes, house, spot.room)}"
+  remedy = remedy_wording(cat_remedy(notes, house, spot.room))
+  "Mind the cat, who's loose in the {spot.room.name}, and will get at the {spot.noun} at noon. {remedy}"
+}
+
+// What to do about the cat.
+type Remedy = undo | take_now | take_after(photos.Number) | take_at_a_risk
+
+spec fn is_in_view(photo: Photo, item: Item) -> Bool {
+  photo.scene.place_of(item) == :carried or any spot: Spot {
+    spot.room == photo.scene.here and photo.scene.place_of(item) == :inside(spot)
+  }
 }
 
 // Fetching or carrying the cat can spoil a photograph, so that's only advised for after the last.
-fn cat_remedy(notes: Notebook, house: House, room: Room) -> Text {
-  if day.arrival_in(house, room) >= hours.noon { return "UNDO until there's time to TAKE him." }
-  last = notes.photos_due(house).last() else return "TAKE him before then."
-  if day.arrival_in(last.scene, room) >= hours.noon {
-    return "Taking him would stop that, but may spoil a photograph."
+fn cat_remedy(notes: Notebook, house: House, room: Room) -> Remedy {
+  // He's never to be left for later while a photograph that shows him is still to be taken.
+  claim if result is :take_after(_) {
+    every photo in notes.photos { photo.scene.now <= house.now or not is_in_view(photo, :cat) }
   }
 
-  "TAKE him before then. Leave that until photograph {last.number} has come out."
+  if day.arrival_in(house, room) >= hours.noon { return :undo }
+  last = notes.photos_due(house).last() else return :take_now
+  if day.arrival_in(last.scene, room) >= hours.noon { return :take_at_a_risk }
+  :take_after(last.number)
+}
+
+fn remedy_wording(remedy: Remedy) -> Text {
+  match remedy {
+    :undo => "UNDO until there's time to TAKE him."
+    :take_now => "TAKE him before then."
+    :take_after(number) =>
+      "TAKE him before then. Leave that until photograph {number} has come out."
+    :take_at_a_risk => "Taking him would stop that, but may spoil a photograph."
+  }
 }
 
 fn is_at_risk(foreseen: House, house: House, spot: Spot) -> Bool {

@@ -373,3 +373,53 @@ test "wherever and whenever a photograph is due, the advice to take the cat neve
   lived.finish()
   expect photo.outcome(lived) == :right and notes.paradoxes(lived.house()) == []
 }
+
+// Takes three photographs of one day that's much taken up with the cat, opens some, and asks for a
+// hint after each of its actions. Returns each piece of advice that says he's needed.
+fn pose_with_the_cat(seed: u64) -> List<Text> {
+  var rng = random.new(seed), days: List<Day> = [day_after("s")]
+  while days.size < 40 {
+    var next = copy days[days.size - 1]
+    spot = helpers.pick(edit rng, next.house().here.spots())
+    room = helpers.pick(edit rng, Room.all)
+    choices: List<actions.Action> = [:pick_up(:cat), :drop(:cat), :put(:cat, spot), :go(room)]
+    next.act(helpers.pick(edit rng, choices)) catch _ { continue }
+    days.push(next)
+  }
+
+  var notes = notes_on(House {}, Spot.all), given = List<Text>()
+  for number in 1..=3 {
+    scene = days[13 * number - rng.below(13)].house()
+    if rng.below(4) > 0 { notes.open(Photo { number, scene }) }
+  }
+
+  for lived in days {
+    hint = for_tomorrow(notes, lived)
+    remedy = hint.cut_text(" at noon. ").1 else continue
+    :loose(room) = lived.house().place_of(:cat) else panic("only a loose cat is warned of")
+    due = notes.photos.filter(photo => photo.outcome(lived) == :due)
+    of_cat = due.filter(photo => photo.sentences().any(line => vocabulary.words(line).has("cat")))
+    if day.arrival_in(lived.house(), room) >= 12 * 60 {
+      expect remedy == "UNDO until there's time to TAKE him."
+    } else if of_cat.min_by(photo => photo.time()) is some(first) {
+      expect remedy
+        == if due.any(photo => photo.time() < first.time()) {
+          "He's needed for photograph {first.number}, but taking him may spoil an earlier one."
+        } else {
+          "TAKE him before then. He's needed for photograph {first.number}."
+        }
+
+      given.push(remedy)
+    } else {
+      expect not remedy.contains("needed")
+    }
+  }
+
+  given
+}
+
+test "the warning names the earliest due photograph that shows the cat, unless it's too late" {
+  var kinds = Set<Text>()
+  for seed in 0..500 { kinds.extend(pose_with_the_cat(u64(seed))) }
+  expect kinds.size == 5  // Any photograph can be the next, and the last two can be a later one.
+}
