@@ -15,6 +15,7 @@
 9. A photograph is judged by its own moment alone. Any way of getting there counts, and nothing afterward can mend or spoil it, except `undo`.
 10. A long walk leaves the same footprints, and ends at the same time, as its rooms typed one by one.
 11. One `undo` after a walk puts everything back as it was before I set out.
+12. A hint never tells me to leave the cat until after a photograph that shows him.
 
 ## Other rules
 - The details are each room's floor and fittings. Where a loose item lies is never a clue, but what's in, on or under a fitting is.
@@ -52,6 +53,7 @@
 - The action that reaches or passes a photograph's time says how it came out, and undoing that action makes it due again. `finish` counts as a wait until six, and the report may tell it as one, but only the report says how its photographs came out.
 - `notes`, and the list at dawn, end with the opened photographs in order: whole while due, and then just how each came out. Until one has come out right, nothing says that every clue holds or that tomorrow is free.
 - If a photograph has failed, a hint names the earliest and says to undo. Otherwise, while any is due, it lists what isn't yet true of the earliest, and adds only a warning if the cat is set to spoil a clue or an opened photograph. The first day's hint never speaks of photographs.
-- While a photograph is due, a hint says to take the cat only if he can still be reached after the last one that's due, and adds that it should be left until then. If he can only be reached sooner, it says that taking him may spoil a photograph.
+- If the cat can't be reached before noon, the warning about him says to undo. Otherwise, if a due photograph shows him, carried or in a hiding place of its room, it says that he's needed for the earliest that does. It says to take him if that's the next one due, and else that taking him may spoil an earlier one.
+- While photographs are due and none shows the cat, a hint says to take him only if he can still be reached after the last one that's due, and adds that it should be left until then. If he can only be reached sooner, it says that taking him may spoil a photograph.
 - The report explains a photograph that came out right by my last action before it, and by the events that it would have told for its details had the day ended then, each once and in order. A failed one is one paradox, listed after the others, with the room that I was in if that was wrong, or else each sentence that differed. If I opened any, the tally says how many.
 - `quit`, or the end of the input, ends the game with no report and exit code 0. Nothing is saved. A wrong option or unreadable input exits with 2.

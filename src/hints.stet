@@ -74,7 +74,13 @@ fn cat_warning(notes: Notebook, house: House) -> Text? {
 }
 
 // What to do about the cat.
-type Remedy = undo | take_now | take_after(photos.Number) | take_at_a_risk
+type Remedy =
+  | undo
+  | take_now
+  | take_for(photos.Number)
+  | needed_later(photos.Number)
+  | take_after(photos.Number)
+  | take_at_a_risk
 
 spec fn is_in_view(photo: Photo, item: Item) -> Bool {
   photo.scene.place_of(item) == :carried or any spot: Spot {
@@ -82,7 +88,8 @@ spec fn is_in_view(photo: Photo, item: Item) -> Bool {
   }
 }
 
-// Fetching or carrying the cat can spoil a photograph, so that's only advised for after the last.
+// Fetching or carrying the cat can spoil a photograph, so unless one shows him, that's only
+// advised for after the last.
 fn cat_remedy(notes: Notebook, house: House, room: Room) -> Remedy {
   // He's never to be left for later while a photograph that shows him is still to be taken.
   claim if result is :take_after(_) {
@@ -90,7 +97,12 @@ fn cat_remedy(notes: Notebook, house: House, room: Room) -> Remedy {
   }
 
   if day.arrival_in(house, room) >= hours.noon { return :undo }
-  last = notes.photos_due(house).last() else return :take_now
+  due = notes.photos_due(house)
+  if due.find_where(photo => photo.shows(:cat)) is some(at) {
+    return if at == 0 { :take_for(due[at].number) } else { :needed_later(due[at].number) }
+  }
+
+  last = due.last() else return :take_now
   if day.arrival_in(last.scene, room) >= hours.noon { return :take_at_a_risk }
   :take_after(last.number)
 }
@@ -99,6 +111,9 @@ fn remedy_wording(remedy: Remedy) -> Text {
   match remedy {
     :undo => "UNDO until there's time to TAKE him."
     :take_now => "TAKE him before then."
+    :take_for(number) => "TAKE him before then. He's needed for photograph {number}."
+    :needed_later(number) =>
+      "He's needed for photograph {number}, but taking him may spoil an earlier one."
     :take_after(number) =>
       "TAKE him before then. Leave that until photograph {number} has come out."
     :take_at_a_risk => "Taking him would stop that, but may spoil a photograph."

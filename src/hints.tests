@@ -348,7 +348,9 @@ test cat_advice {
   true, "wait until 11:55", ""                                      => "Taking him would stop that, but may spoil a photograph."
   true, "wait until 11:50", "wait until 11:50"                      => "TAKE him before then."
   true, "wait until 1:00", "wait until 11:55"                       => "UNDO until there's time to TAKE him."
-  false, "s, put cat in teapot, wait until noon", ""                => "Taking him would stop that, but may spoil a photograph."
+  false, "s, put cat in teapot, wait until noon", ""                => "TAKE him before then. He's needed for photograph 3."
+  false, "s, take cat, e, put cat in pond, w, wait until noon", ""  => "Taking him would stop that, but may spoil a photograph."
+  false, "s, take cat, wait until 1:00", "wait until 11:55"         => "UNDO until there's time to TAKE him."
   false, "s, put cat in teapot, wait until 11:59", ""               => ""
   false, "s, put cat in teapot, wait until 1:00", "s, take cat"     => ""
   false, "s, put cat in teapot, wait until 1:00", "wait until noon" => ""

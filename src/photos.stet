@@ -17,6 +17,15 @@ pub fn Photo.time(self) -> Time { @scene.now }
 
 pub fn Photo.room(self) -> Room { @scene.here }
 
+// What's lying loose is never in the picture, and nor is what's hidden in another room.
+pub fn Photo.shows(self, item: Item) -> Bool {
+  match @scene.place_of(item) {
+    :carried => true
+    :inside(nook) => nook.room == @room()
+    :loose(_) => false
+  }
+}
+
 pub fn Photo.is_true_of(self, house: House) -> Bool {
   // Everything in view counts, and nothing else does.
   claim result
