@@ -287,6 +287,28 @@ test "my hands and my bag aren't details of the house" {
   expect vase_case().clues_from(:hall, line) == []
 }
 
+fn on_either_day(room: Room) -> Game {
+  var game = vase_case()
+  if each(false, true) { _ = game.respond("sleep") }
+  if room != :hall { _ = game.respond(room.name) }
+  game
+}
+
+test "a detail isn't examined along with another, an item or my shoes, on either day" {
+  (room, line): (Room, Str) = each(
+    (:hall, "x clock key"),
+    (:hall, "x clock and floor"),
+    (:bathroom, "examine the writing on the floor"),
+    (:parlour, "examine the prints on the poker"),
+    (:parlour, "x the mess on my shoes"),
+    (:study, "x ink on the floor"),
+    (:study, "x ruby in the safe"),
+  )
+
+  var game = on_either_day(room)
+  expect game.respond(line) fails Refusal { reason: "One thing at a time, please." }
+}
+
 // Its photographs show the parlour at 9:40, the study at 10:20 and the hall at 11:15.
 fn ming_case() -> Game { Game.new(cases.generate(12)) }
 
