@@ -57,11 +57,22 @@ spec fn point_to(said: [Text], spot: Spot) -> Bool {
       or (is_implied and every way: Direction { not says(said, :way(way)) }))
 }
 
+// The words name no item, no shoes, and no detail but this one. A floor that's only called "floor"
+// or "mess" is left to the tests.
+spec fn name_nothing_but(said: [Text], spot: Spot) -> Bool {
+  not says(said, :shoes)
+    and (every item: Item { not says(said, :item(item)) })
+    and every other: Spot {
+      if says(said, :spot(other)) { other == spot }
+    }
+}
+
 pub spec fn asks_to_examine(line: Str, spot: Spot) -> Bool {
   said = vocabulary.words(line)
   vocabulary.leading_verb(said) is some((verb, size))
     and verb is :examine | :look | :open
     and point_to(said[size..], spot)
+    and name_nothing_but(said[size..], spot)
 }
 
 // The line has a verb for examining, and then just the word for a photograph and this number.

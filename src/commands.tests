@@ -364,3 +364,49 @@ test "only examining knows of photographs" {
 
   expect in_room(:study, "x picture") == :examine(:portrait)
 }
+
+// Returns why a line is refused, or "" if it isn't.
+fn objection(room: Room, line: Str) -> Text {
+  _ = in_room(room, line) catch refused { return refused.reason }
+  ""
+}
+
+test "however a detail is joined to another, an item or my shoes, examining them is refused" {
+  spot = each(Spot.all)
+  var others: List<Text> = ["my shoes", "feet", "boots", "water", "mud", "soot", "jar of jam"]
+  for item in Item.all { others.push(item.name) }
+  for other in Spot.all.filter(other => other != spot) { others.push(other.noun) }
+  if spot.kind != :floor {
+    others.append(["floor", "ground", "tiles", "mess on the floor"])
+  }
+
+  names = if spot.kind == :floor { "{spot.noun}|prints" } else { "{spot.noun}|mess on {spot.noun}" }
+  for name in names.split('|') {
+    for other in others {
+      for link in ["", "and", "on", "in", "under", "with", "from", "off", "of", "through"] {
+        for line in ["x {name} {link} {other}", "look at {other} {link} the {name}"] {
+          expect (line, objection(spot.room, line)) == (line, "One thing at a time, please.")
+        }
+      }
+    }
+  }
+}
+
+test "a mess is the floor's, unless it's on a fitting" {
+  spot = each(Spot.all.filter(spot => spot.kind != :floor))
+  for mess in ["mess", "prints", "footprints", "puddle"] {
+    expect meaning(spot.room, "x the {mess} on the {spot.noun}") == :examine(spot)
+    expect meaning(spot.room, "x the {mess} and the floor") == :examine(spot.room.floor)
+    for line in [
+      "x the {spot.noun} and the {mess}",
+      "x the {spot.noun} in the {mess}",
+      "look at the {mess} and in the {spot.noun}",
+    ] {
+      expect (line, objection(spot.room, line)) == (line, "One thing at a time, please.")
+    }
+  }
+}
+
+test "opening a hiding place is examining it, so it takes no item either" {
+  expect objection(:parlour, "open the piano with the poker") == "One thing at a time, please."
+}
