@@ -16,6 +16,7 @@
 10. A long walk leaves the same footprints, and ends at the same time, as its rooms typed one by one.
 11. One `undo` after a walk puts everything back as it was before I set out.
 12. A hint never tells me to leave the cat until after a photograph that shows him.
+13. A line that names a detail along with an item or my shoes binds nothing.
 
 ## Other rules
 - The details are each room's floor and fittings. Where a loose item lies is never a clue, but what's in, on or under a fitting is.
@@ -26,7 +27,8 @@
 - The first day has no time limit, and the detective can go straight to any room, but can't touch anything or unsee a clue. Examining on the second day binds nothing.
 - A line that would make a clue is refused if it names another room, or gives a direction along with a floor or "all", as in "examine the floor upstairs" or "look down at the floor". "The path" is always the garden's.
 - A line that names the floor and then a fitting near it, as in "the footprints around the pond", is refused. A mess that's on a fitting means that fitting.
-- Word order mostly doesn't count: in a line with an item and a fitting, the item is used on the fitting. So "knock the jam off the cake" squashes the cake with the jam.
+- On either day, examining a detail together with another detail, an item or my shoes is refused, even in "examine the ruby in the safe" or "open the piano with the poker". Water, mud and soot count as items. "The mess on the vase" is one detail, and so are prints or a puddle there, but "the floor", "the ground" and "the tiles" are always a second.
+- Word order mostly doesn't count: in an action with an item and a fitting, the item is used on the fitting. So "knock the jam off the cake" squashes the cake with the jam.
 - A message is all that's left once the mirror and the pigment are taken out, so "write sorry on the wall" writes SORRY ON THE WALL.
 - An action is refused if it's aimed at another room or in a direction, and a walk if it names two places to go. Stamping on a fitting is stepping in it, and stepping around one is refused.
 - `sleep`, `finish` and `quit` can't be taken back, so they're refused if the line speaks of anything else, as in "quit the hall".

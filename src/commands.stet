@@ -136,7 +136,7 @@ pub fn parse(line: Str, house: House) -> Command {
     else => {}
   }
 
-  interpret(verb, first, mentions(rest, house.here), house)
+  interpret(verb, first, rest, house)
 }
 
 // A photograph can't be sealed again, so the words have to name just one, and nothing else.
@@ -157,12 +157,19 @@ fn photo_number(line: Str, said: [Text]) -> photos.Number {
 
 fn which_photo() -> Refusal { refusal("Which photograph: 1, 2 or 3?") }
 
-// Nothing is made up, and no room or direction is overlooked.
+// Nothing is made up, and no detail, item, shoes, room or direction is overlooked.
 spec fn is_drawn_from(found: Mentions, said: [Text]) -> Bool {
   (if found.spot is some(spot) {
     says(said, :spot(spot)) or (spot.kind == :floor and says(said, :floor))
   })
     and (if found.has_everything { says(said, :everything) })
+    and (every spot: Spot {
+      if says(said, :spot(spot)) { found.spot == spot }
+    })
+    and (every item: Item {
+      if says(said, :item(item)) { not found.items.is_empty() }
+    })
+    and (if says(said, :shoes) { found.has_shoes })
     and (every room: Room {
       if says(said, :room(room)) { found.rooms.has(room) or found.spot == room.floor }
     })
@@ -189,9 +196,7 @@ fn mentions(said: [Text], here: Room) -> Mentions {
       :spot(spot) => {
         // A mess on or off the mirror is one detail, but "the floor under the mirror" names two.
         is_beside_floor = has_floor and spot.kind != :floor and bearing != :on and not has_off
-        if is_beside_floor or (found.spot is some(other) and other != spot) {
-          fail refusal("One thing at a time, please.")
-        }
+        if is_beside_floor or (found.spot is some(other) and other != spot) { fail one_at_a_time() }
 
         found.spot = spot
       }
@@ -221,32 +226,33 @@ fn unknown(word: Str) -> Refusal {
   refusal("You can WAIT UNTIL {word}, or SET CLOCK TO {word}.")
 }
 
+fn one_at_a_time() -> Refusal { refusal("One thing at a time, please.") }
+
 fn Mentions.item(self) -> Item? {
-  if @items.size > 1 { fail refusal("One thing at a time, please.") }
+  if @items.size > 1 { fail one_at_a_time() }
   @items.first()
 }
 
 // `word` is the verb as it was typed, for asking what was left out.
-fn interpret(verb: Verb, word: Str, found: Mentions, house: House) -> Command {
-  claim if succeeds and result is :examine(_) | :examine_all {
-    verb is :examine | :look | :open
-      and (every room in found.rooms { room == house.here })
-      and if result is :examine(spot) {
-        found.spot == spot and (spot.kind != :floor or found.ways.is_empty())
-      } else {
-        found.has_everything and found.spot is none and found.ways.is_empty()
+fn interpret(verb: Verb, word: Str, said: [Text], house: House) -> Command {
+  claim if succeeds {
+    every spot: Spot {
+      if spot.room == house.here and (result == :examine(spot) or result == :examine_all) {
+        verb is :examine | :look | :open and point_to(said, spot) and name_nothing_but(said, spot)
       }
+    }
   }
 
   claim if succeeds and result is :sleep | :finish | :quit { verb is :sleep | :finish | :quit }
   claim if succeeds { result is not :examine_photo(_) }
 
+  found = mentions(said, house.here)
   match verb {
     :go => go(found, house.here)
-    :look => if found == (Mentions {}) { :look } else { examine(found, house) }
-    :examine => examine(found, house)
+    :look => if found == (Mentions {}) { :look } else { examine(said, found, house) }
+    :examine => examine(said, found, house)
     :open if found.spot is some(spot) and spot != :safe and spot.kind == :nook =>
-      examine(found, house)
+      examine(said, found, house)
     :stroke => fail refusal("There, there. It doesn't advance the case.")
     :inventory => :inventory
     :notes => :notes
@@ -287,9 +293,23 @@ fn go(found: Mentions, here: Room) -> Command {
   :act(:go(goal))
 }
 
-// A clue can't be unseen, so a line that may be about another room is refused.
-fn examine(found: Mentions, house: House) -> Command {
+// A clue can't be unseen, so a line that may be about another thing or another room is refused.
+fn examine(said: [Text], found: Mentions, house: House) -> Command {
+  proved require is_drawn_from(found, said)
+
+  claim if succeeds {
+    every spot: Spot {
+      if spot.room == house.here and (result == :examine(spot) or result == :examine_all) {
+        point_to(said, spot) and name_nothing_but(said, spot)
+      }
+    }
+  }
+
   if found.spot is some(spot) {
+    if not found.items.is_empty() or found.has_shoes or name_floor_besides(said, spot, house.here) {
+      fail one_at_a_time()
+    }
+
     found.need_rooms(house)
     if spot.kind == :floor { found.need_no_way() }
     return :examine(spot)
@@ -305,6 +325,26 @@ fn examine(found: Mentions, house: House) -> Command {
 
   if found.rooms.last() == house.here { return :look }
   fail refusal("Examine what? LOOK lists what's here.")
+}
+
+// `mentions` settles on one spot, and may pass over a floor that's named as well.
+fn name_floor_besides(said: [Text], spot: Spot, here: Room) -> Bool {
+  var is_past_spot = false, previous: Noun? = none
+  for word in said {
+    noun = vocabulary.noun(word)
+    if noun == :spot(spot) { is_past_spot = true }
+    if noun == :floor {
+      // Only a mess can be on a fitting, as in "the mess on the vase".
+      if spot.kind != :floor and (is_past_spot or not vocabulary.is_mess(word)) { return true }
+      if previous is some(:room(room)) and room != spot.room { return true }
+    }
+
+    previous = noun
+  }
+
+  said
+    .split_where(word => word == "and")
+    .any(part => mentions(part, here).spot is some(other) and other != spot)
 }
 
 fn Mentions.need_rooms(self, house: House) {
@@ -324,7 +364,7 @@ fn Mentions.need_here(self, house: House) {
 }
 
 fn action(verb: Verb, word: Str, found: Mentions, house: House) -> Action {
-  if found.has_everything { fail refusal("One thing at a time, please.") }
+  if found.has_everything { fail one_at_a_time() }
   if found.has_shoes and verb != :clean { fail refusal("Your shoes pick up what you STEP IN.") }
   found.need_here(house)
 

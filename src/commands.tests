@@ -371,24 +371,30 @@ fn objection(room: Room, line: Str) -> Text {
   ""
 }
 
+fn expect_two_things(room: Room, one: Str, other: Str) {
+  for link in ["", "and", "on", "in", "under", "with", "from", "off", "of", "through"] {
+    for line in ["x {one} {link} {other}", "look at {other} {link} the {one}"] {
+      expect (line, objection(room, line)) == (line, "One thing at a time, please.")
+    }
+  }
+}
+
 test "however a detail is joined to another, an item or my shoes, examining them is refused" {
   spot = each(Spot.all)
-  var others: List<Text> = ["my shoes", "feet", "boots", "water", "mud", "soot", "jar of jam"]
-  for item in Item.all { others.push(item.name) }
-  for other in Spot.all.filter(other => other != spot) { others.push(other.noun) }
-  if spot.kind != :floor {
-    others.append(["floor", "ground", "tiles", "mess on the floor"])
+  mess = if spot.kind == :floor { "prints" } else { "mess on the {spot.noun}" }
+  for thing in Item.all.map(item => item.name) + ["my shoes", "feet", "water", "mud", "soot"] {
+    expect_two_things(spot.room, spot.noun, thing)
+    expect_two_things(spot.room, mess, thing)
   }
 
-  names = if spot.kind == :floor { "{spot.noun}|prints" } else { "{spot.noun}|mess on {spot.noun}" }
-  for name in names.split('|') {
-    for other in others {
-      for link in ["", "and", "on", "in", "under", "with", "from", "off", "of", "through"] {
-        for line in ["x {name} {link} {other}", "look at {other} {link} the {name}"] {
-          expect (line, objection(spot.room, line)) == (line, "One thing at a time, please.")
-        }
-      }
-    }
+  for other in Spot.all.filter(other => other != spot) {
+    expect_two_things(spot.room, spot.noun, other.noun)
+  }
+
+  if spot.kind == :floor { return }
+  for floor in ["floor", "ground", "tiles", "mess on the floor"] {
+    expect_two_things(spot.room, spot.noun, floor)
+    expect_two_things(spot.room, mess, floor)
   }
 }
 

@@ -72,8 +72,8 @@ table names_of(spot: Spot) -> Str {
   :hall_floor     => "floor|hall floor|tiles|footprints in the hall"
   :clock          => "clock|grandfather clock|pendulum|hands of the clock|up at the clock"
   :doormat        => "doormat|under the mat"
-  :study_floor    => "floor|study floor|ink on the floor"
-  :safe           => "safe|ruby in the safe|everything in the safe"
+  :study_floor    => "floor|study floor"
+  :safe           => "safe|everything in the safe"
   :portrait       => "portrait|painting|picture|aunt agatha|moustache|mustache|mess on the portrait"
   :window         => "window|window in the study"
   :parlour_floor  => "floor|parlour floor|parlor floor"
@@ -100,7 +100,7 @@ test "each name for a detail makes just that clue, and only in its room" {
     }
 
     for room in Room.all.filter(room => room != spot.room) {
-      is_any_floor = ["floor", "tiles", "ink on the floor", "mess", "puddle", "ground"].has(name)
+      is_any_floor = ["floor", "tiles", "mess", "puddle", "ground"].has(name)
       expect game.clues_from(room, "x {name}") == if is_any_floor { [room.floor] } else { [] }
     }
   }

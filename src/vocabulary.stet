@@ -68,6 +68,9 @@ fn is_among(word: Str, phrases: Str) -> Bool { phrases.split('|').has(word) }
 
 pub fn is_filler(word: Str) -> Bool { is_among(word, fillers) or bearing(word) is not none }
 
+// These mean the floor, unless they're said to be on a fitting.
+pub fn is_mess(word: Str) -> Bool { word is "footprints" | "prints" | "puddle" | "mess" }
+
 // A photograph isn't a Noun, since it can only be examined.
 pub fn is_photo(word: Str) -> Bool { word is "photo" | "photograph" }
 
@@ -134,6 +137,7 @@ pub fn noun(word: Str) -> Noun? {
   if Spot.from_name(word) is some(spot) { return :spot(spot) }
   if Room.from_name(word) is some(room) { return :room(room) }
   if Direction.from_name(word) is some(way) { return :way(way) }
+  if is_mess(word) { return :floor }
   synonym(word)
 }
 
@@ -146,7 +150,7 @@ table synonym(word: Str) -> Noun? {
   "d" or "downstairs"                   => :way(:down)
   "parlor"                              => :room(:parlour)
   "outside"                             => :room(:garden)
-  "floor" or "ground" or "tiles" or "footprints" or "prints" or "puddle" or "mess" => :floor
+  "floor" or "ground" or "tiles"        => :floor
   "shoes" or "feet" or "boots"          => :shoes
   "all" or "everything"                 => :everything
   "pendulum"                            => :spot(:clock)
