@@ -309,6 +309,17 @@ test "a detail isn't examined along with another, an item or my shoes, on either
   expect game.respond(line) fails Refusal { reason: "One thing at a time, please." }
 }
 
+test "the bath room isn't the bath, and all the Ming isn't the whole parlour, on either day" {
+  (room, line): (Room, Str) = each(
+    (:bathroom, "x bath room"),
+    (:bathroom, "x bath room floor"),
+    (:parlour, "examine all the Ming"),
+  )
+
+  var game = on_either_day(room)
+  expect game.respond(line) fails Refusal { reason: "Examine what? LOOK lists what's here." }
+}
+
 // Its photographs show the parlour at 9:40, the study at 10:20 and the hall at 11:15.
 fn ming_case() -> Game { Game.new(cases.generate(12)) }
 
