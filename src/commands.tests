@@ -1,4 +1,5 @@
 import ./house { Message }
+import ./manor { Stain }
 
 fn in_room(room: Room, line: Str) -> Command { parse(line, House { here: room }) }
 
@@ -415,4 +416,44 @@ test "a mess is the floor's, unless it's on a fitting" {
 
 test "opening a hiding place is examining it, so it takes no item either" {
   expect objection(:parlour, "open the piano with the poker") == "One thing at a time, please."
+}
+
+const examine_what = "Examine what? LOOK lists what's here."
+
+test "a describing word never examines a whole room, and changes no other way of looking" {
+  room = each(Room.all)
+  adjectives = Stain.all.map(stain => stain.adjective)
+    + ["rubber", "Ming", "grandfather", "anniversary", "prize", "great"]
+  for word in adjectives {
+    for line in [
+      "x all the {word}",
+      "look at everything {word}",
+      "x {word} everything in the room",
+      "search everything {word} in the {room.name}",
+    ] {
+      expect (line, objection(room, line)) == (line, examine_what)
+      expect in_room(room, line.replace(word, "")) == :examine_all
+    }
+
+    for line in ["look {word}", "x {word} floor", "x all the {word} prints", "x {word} duck"] {
+      expect in_room(room, line) == in_room(room, line.replace(word, ""))
+    }
+  }
+}
+
+test "a room's name with a gap in it never examines a detail" {
+  room = each(Room.all)
+  for at in 1..room.name.size {
+    for gap in [" ", "-"] {
+      name = "{room.name[..at]}{gap}{room.name[at..]}"
+      for thing in room.spots().map(spot => spot.noun) + ["", "floor", "all", "duck"] {
+        for line in ["x {name} {thing}", "look at {thing} in the {name}", "open {name} {thing}"] {
+          expect (line, meaning(room, line)) == (line, none)
+          if room.name[..at] == "bath" { expect objection(room, line) == examine_what }
+        }
+      }
+    }
+  }
+
+  expect in_room(:bathroom, "x the bath in the room") == :examine(:bath)
 }
