@@ -124,6 +124,7 @@ pub fn parse(line: Str, house: House) -> Command {
   match verb {
     :examine | :look | :open if rest.any(word => vocabulary.is_photo(word)) =>
       return :examine_photo(photo_number(line, said[1..]))
+    :examine | :look | :open if say_bath_room(rest) => fail unclear_examine()
     :write => return :act(write(rest, house))
     :wait => return :act(wait(rest, house.now))
     :go if rest == ["to", "bed"] or rest == ["to", "sleep"] => return :sleep
@@ -320,11 +321,23 @@ fn examine(said: [Text], found: Mentions, house: House) -> Command {
   if found.has_everything and not found.has_trifle {
     found.need_rooms(house)
     found.need_no_way()
+    if said.any(word => vocabulary.is_adjective(word)) { fail unclear_examine() }
     return :examine_all
   }
 
   if found.rooms.last() == house.here { return :look }
-  fail refusal("Examine what? LOOK lists what's here.")
+  fail unclear_examine()
+}
+
+fn unclear_examine() -> Refusal { refusal("Examine what? LOOK lists what's here.") }
+
+// "Room" is a filler, so these two words would be taken for the bath.
+fn say_bath_room(said: [Text]) -> Bool {
+  for at in 1..said.size {
+    if said[at - 1] == "bath" and said[at] == "room" { return true }
+  }
+
+  false
 }
 
 // `mentions` settles on one spot, and may pass over a floor that's named as well.

@@ -61,12 +61,16 @@ pub table bearing(word: Str) -> Bearing? {
   else                     => none
 }
 
-const fillers = "the|a|an|my|some|of|room|please|song|"
-  + "rubber|ming|grandfather|anniversary|prize|great|wet|muddy|floury|inky|jammy|sooty"
+const adjectives =
+  "rubber|ming|grandfather|anniversary|prize|great|wet|muddy|floury|inky|jammy|sooty"
+
+const fillers = "the|a|an|my|some|of|room|please|song|" + adjectives
 
 fn is_among(word: Str, phrases: Str) -> Bool { phrases.split('|').has(word) }
 
 pub fn is_filler(word: Str) -> Bool { is_among(word, fillers) or bearing(word) is not none }
+
+pub fn is_adjective(word: Str) -> Bool { is_among(word, adjectives) }
 
 // These mean the floor, unless they're said to be on a fitting.
 pub fn is_mess(word: Str) -> Bool { word is "footprints" | "prints" | "puddle" | "mess" }
