@@ -457,3 +457,28 @@ test "a room's name with a gap in it never examines a detail" {
 
   expect in_room(:bathroom, "x the bath in the room") == :examine(:bath)
 }
+
+// These are written out here, and not looked up.
+const ways_to_examine = "examine|x|inspect|search|read|check|lift|investigate|look|l|open|unlock"
+
+test "no other word for any verb examines a detail or a photograph" {
+  room = each(Room.all)
+  for phrase in Verb.all.flat_map(verb => verb.phrases.split('|').list()) {
+    if ways_to_examine.split('|').has(phrase.cut(' ').0) { continue }
+    for thing in room.spots().map(spot => spot.noun) + ["all", "photo 1"] {
+      line = "{phrase} {thing}"
+      does_examine = meaning(room, line) is some(:examine(_) | :examine_all | :examine_photo(_))
+      expect (line, does_examine) == (line, false)
+    }
+  }
+}
+
+test "cracking and forcing open the safe, and do nothing to any other detail" {
+  verb = each("crack", "force")
+  expect in_room(:study, "{verb} the safe") == :act(:unlock_safe(none))
+  expect in_room(:study, "{verb} the safe with the poker") == :act(:unlock_safe(:poker))
+  for spot in Spot.all.filter(spot => spot != :safe) {
+    expect objection(spot.room, "{verb} the {spot.noun}")
+      == "I can't tell what you want to {verb}, or how. HELP has examples."
+  }
+}
