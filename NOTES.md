@@ -29,6 +29,7 @@
 - A line that names the floor and then a fitting near it, as in "the footprints around the pond", is refused. A mess that's on a fitting means that fitting.
 - On either day, examining a detail together with another detail, an item or my shoes is refused, even in "examine the ruby in the safe" or "open the piano with the poker". Water, mud and soot count as items. "The mess on the vase" is one detail, and so are prints or a puddle there, but "the floor", "the ground" and "the tiles" are always a second.
 - Examining is refused if the line has "bath room" as two words, or if it would take in the whole room but has a describing word, as in "examine everything wet".
+- `open` or `unlock` examines any hiding place but the safe. `crack` and `force` only open the safe, and never examine anything, even a photograph.
 - Word order mostly doesn't count: in an action with an item and a fitting, the item is used on the fitting. So "knock the jam off the cake" squashes the cake with the jam.
 - A message is all that's left once the mirror and the pigment are taken out, so "write sorry on the wall" writes SORRY ON THE WALL.
 - An action is refused if it's aimed at another room or in a direction, and a walk if it names two places to go. Stamping on a fitting is stepping in it, and stepping around one is refused.

@@ -404,7 +404,7 @@ fn action(verb: Verb, word: Str, found: Mentions, house: House) -> Action {
     (:get, none, some(spot)) => fail refusal("The {spot.noun} had better stay put.")
     (:put, some(item), some(spot)) => :put(item, spot)
     (:put, some(item), none) => :drop(item)
-    (:open, tool, some(:safe)) => :unlock_safe(tool)
+    (:open | :force, tool, some(:safe)) => :unlock_safe(tool)
     (:use, some(tool), some(:safe)) => :unlock_safe(tool)
     (:hit, weapon, some(spot)) => :hit(spot, weapon)
     (:hit, some(item), none) => fail refusal("The {item.name} has done nothing to deserve it.")

@@ -10,7 +10,8 @@ pub table Verb | phrases: Str {
   examine      | "examine|x|inspect|search|read|check|lift|investigate"
   get          | "take|get|grab|steal|pick|carry|remove|fetch"
   put          | "put|drop|hide|place|leave|set|stuff|insert|balance|return"
-  open         | "open|unlock|force|crack"
+  open         | "open|unlock"
+  force        | "force|crack"
   hit          | "hit|kick|smash|break|strike|punch|bash|squash|flatten|crush|push|knock|destroy"
   throw        | "throw|hurl|toss|fling|chuck"
   pour         | "pour|spill|spread|empty|tip|scatter|sprinkle|splash|smear|rub"
