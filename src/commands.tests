@@ -482,3 +482,7 @@ test "cracking and forcing open the safe, and do nothing to any other detail" {
       == "I can't tell what you want to {verb}, or how. HELP has examples."
   }
 }
+
+test "the dot on a capital I doesn't split its word" {
+  expect in_room(:study, "write İstanbul") == :act(:write("I\u{307}STANBUL", :ink))
+}
