@@ -486,3 +486,39 @@ test "cracking and forcing open the safe, and do nothing to any other detail" {
 test "the dot on a capital I doesn't split its word" {
   expect in_room(:study, "write İstanbul") == :act(:write("I\u{307}STANBUL", :ink))
 }
+
+// Returns what goes on the mirror, or "" if the line is refused.
+fn message_from(typed: Str) -> Text {
+  if meaning(:study, "write {typed}") is some(:act(:write(message, _))) { message } else { "" }
+}
+
+test "every mark stays with its letter, splits no word, and is nothing by itself" {
+  for code in 0..0x110000 {
+    mark = Char.of(u32(code)) else continue
+    if not unicode.category(mark).label.starts_with("M") { continue }
+    for word in ["a{mark}b", "क{mark}{mark}त"] { expect message_from(word) == unicode.upper(word) }
+    expect message_from("{mark} r2{mark}d2,{mark}don'{mark}t") == "R2D2 DONT"
+    ending = if unicode.is_default_ignorable(mark) { "" } else { unicode.upper("{mark}") }
+    expect message_from("boo{mark}!") == "BOO{ending}"
+  }
+}
+
+test "no letter splits a word, whether it's typed whole or in parts" {
+  set_time_limit(120s)
+  for code in 0..0x110000 {
+    letter = Char.of(u32(code)) else continue
+    if not unicode.is_letter(letter) { continue }
+    word = "x{letter}x{unicode.nfd("{letter}")}x"
+    expect message_from(word) == unicode.upper(unicode.lower(word))
+  }
+}
+
+// Bengali has a joiner between a letter and its sign, and Sinhala has one after the sign.
+test message_from {
+  "র\u{200d}\u{09cd}যাব"  => "র\u{200d}\u{09cd}যাব"
+  "ශ්\u{200d}රී"            => "ශ්\u{200d}රී"
+  "\u{200d}sorry\u{200d}" => "SORRY"
+  "sorry ❤\u{fe0f}"       => "SORRY"
+  "cafe\u{301}-au-lait"   => "CAFE\u{301} AU LAIT"
+  "3.14"                  => "3:14"
+}
