@@ -32,6 +32,7 @@
 - `open` or `unlock` examines any hiding place but the safe. `crack` and `force` only open the safe, and never examine anything, even a photograph.
 - Word order mostly doesn't count: in an action with an item and a fitting, the item is used on the fitting. So "knock the jam off the cake" squashes the cake with the jam.
 - A message is all that's left once the mirror and the pigment are taken out, so "write sorry on the wall" writes SORRY ON THE WALL.
+- An accent or vowel sign stays with its letter and never splits a word, and nor does a zero-width joiner or non-joiner. One that has no letter is dropped, and so is an invisible one at the end of a word.
 - An action is refused if it's aimed at another room or in a direction, and a walk if it names two places to go. Stamping on a fitting is stepping in it, and stepping around one is refused.
 - `sleep`, `finish` and `quit` can't be taken back, so they're refused if the line speaks of anything else, as in "quit the hall".
 - The second day runs from 9:00 to 6:00. An action happens at the time shown and takes five minutes. Looking, notes and hints take none.

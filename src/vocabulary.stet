@@ -84,23 +84,34 @@ pub fn is_photo_filler(word: Str) -> Bool {
   word is "at" | "the" | "my" | "sealed" | "number" | "please"
 }
 
-// Splits a line into words in lower case, without punctuation. A time keeps its colon.
+// An accent, a vowel sign, or one of the two joiners that some scripts put beside those.
+fn is_mark(char: Char) -> Bool {
+  unicode.category(char) is :nonspacing_mark | :spacing_mark | :enclosing_mark
+    or char is '\u{200c}' | '\u{200d}'
+}
+
+fn is_unseen_mark(char: Char) -> Bool { is_mark(char) and unicode.is_default_ignorable(char) }
+
+// Splits a line into words in lower case, without punctuation. A time keeps its colon, and a letter
+// its marks.
 pub fn words(line: Str) -> List<Text> {
   chars = unicode.lower(line).char_list()
-  var kept = ""
+  var kept = "", is_in_letter = false
   for at, char in chars {
     is_among_digits =
       0 < at < chars.size - 1 and chars[at - 1].is_digit() and chars[at + 1].is_digit()
-    if unicode.is_letter(char) or char.is_digit() {
+    is_in_letter = unicode.is_letter(char) or (is_in_letter and is_mark(char))
+    if is_in_letter or char.is_digit() {
       kept.push_char(char)
     } else if char is ':' | '.' and is_among_digits {
       kept.push(':')
-    } else if char is not '\'' | '’' {
+    } else if char is not '\'' | '’' and not is_mark(char) {
       kept.push(' ')
     }
   }
 
-  kept.words().map(word => "{word}")
+  // A mark that can't be seen would make a word unequal to one that reads the same.
+  kept.words().map(word => "{unicode.trim_where(word, char => is_unseen_mark(char))}")
 }
 
 // Returns the verb that the words begin with, and how many of them it takes up.
