@@ -17,6 +17,7 @@
 11. One `undo` after a walk puts everything back as it was before I set out.
 12. A hint never tells me to leave the cat until after a photograph that shows him.
 13. A line that names a detail along with an item or my shoes binds nothing.
+14. A fraction or a negative number is never taken for a whole number.
 
 ## Other rules
 - The details are each room's floor and fittings. Where a loose item lies is never a clue, but what's in, on or under a fitting is.
@@ -36,6 +37,7 @@
 - An action is refused if it's aimed at another room or in a direction, and a walk if it names two places to go. Stamping on a fitting is stepping in it, and stepping around one is refused.
 - `sleep`, `finish` and `quit` can't be taken back, so they're refused if the line speaks of anything else, as in "quit the hall".
 - The second day runs from 9:00 to 6:00. An action happens at the time shown and takes five minutes. Looking, notes and hints take none.
+- A wait, a photograph or a setting of the clock is refused if a number has a minus sign, any dash or a point just before it, even in "photo-2" or "-(2)", or if the line has a numeral other than 0 to 9, such as ½. A point between digits is a colon, so "wait 2.25" waits until 2:25.
 - A walk to a room that isn't next door is one action, and takes five minutes for each room entered. It goes the shortest way, and by the kitchen if the parlour would be as short. It's refused if it would end after six, though a step next door, like any other action, can be begun until 5:59.
 - A long walk tells each room on a line of its own, with the cat's mischief in its turn, and then what's lying about and the exits for the last room. The starred remarks come once, at the end, and compare before the walk with after it.
 - An item can be used if it's carried or lying in the room. There's no limit on what's carried, a hiding place holds one item, and ink, jam and the like never run out.

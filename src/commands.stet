@@ -126,12 +126,15 @@ pub fn parse(line: Str, house: House) -> Command {
       return :examine_photo(photo_number(line, said[1..]))
     :examine | :look | :open if say_bath_room(rest) => fail unclear_examine()
     :write => return :act(write(rest, house))
+    :wait if vocabulary.has_odd_number(line) => fail unclear_wait()
     :wait => return :act(wait(rest, house.now))
     :go if rest == ["to", "bed"] or rest == ["to", "sleep"] => return :sleep
     :finish if rest == ["day"] or rest == ["the", "day"] => return :finish
     :sleep | :finish | :quit if not rest.all(word => word == "please") =>
       fail refusal("That can't be taken back. If you mean it, just type {unicode.upper(first)}.")
     :flood if rest.has("jug") => fail refusal("The jug never runs dry. For a flood, RUN BATH.")
+    :put if rest.any(word => is_of_clock(word)) and vocabulary.has_odd_number(line) =>
+      fail refusal("Try SET CLOCK TO 3:15.")
     :put if rest.last() is some(last) and hours.parse(last) is some(time) =>
       return :act(set_clock(rest[..rest.size - 1], time, house))
     else => {}
@@ -145,9 +148,7 @@ fn photo_number(line: Str, said: [Text]) -> photos.Number {
   claim if succeeds { name_just_photo(said, result) }
 
   [noun, digit] = said.filter(word => not vocabulary.is_photo_filler(word)) else fail which_photo()
-
-  // The words have lost their punctuation, and with it any minus sign.
-  if not vocabulary.is_photo(noun) or line.contains(" -{digit}") { fail which_photo() }
+  if not vocabulary.is_photo(noun) or vocabulary.has_odd_number(line) { fail which_photo() }
   match digit {
     "1" => 1
     "2" => 2
@@ -438,6 +439,8 @@ fn action(verb: Verb, word: Str, found: Mentions, house: House) -> Action {
 fn unclear(word: Str) -> Refusal {
   refusal("I can't tell what you want to {word}, or how. HELP has examples.")
 }
+
+fn is_of_clock(word: Str) -> Bool { word == "hands" or vocabulary.noun(word) == :spot(:clock) }
 
 fn set_clock(said: [Text], time: Int, house: House) -> Action {
   found = mentions(said, house.here)

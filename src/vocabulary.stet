@@ -114,6 +114,36 @@ pub fn words(line: Str) -> List<Text> {
   kept.words().map(word => "{unicode.trim_where(word, char => is_unseen_mark(char))}")
 }
 
+// Returns true if `words` would change a number's meaning, by dropping a minus sign or a point
+// before it, or a numeral such as ½.
+pub fn has_odd_number(line: Str) -> Bool {
+  chars = line.char_list().filter(char => not may_follow_sign(char))
+  for at, char in chars {
+    if is_odd_numeral(char) { return true }
+    if at + 1 < chars.size and chars[at + 1].is_digit() {
+      is_among_digits = at > 0 and chars[at - 1].is_digit()
+      if is_sign_or_point(char) and not (char == '.' and is_among_digits) { return true }
+    }
+  }
+
+  false
+}
+
+fn is_odd_numeral(char: Char) -> Bool {
+  not char.is_digit() and unicode.category(char) is :decimal_number | :letter_number | :other_number
+}
+
+fn is_sign_or_point(char: Char) -> Bool {
+  is_minus = char is '\u{2212}' | '\u{2d7}' | '\u{207b}' | '\u{208b}' | '\u{2796}'
+  is_point = char is '.' | '\u{b7}' | '\u{66b}' | '\u{2024}' | '\u{fe52}' | '\u{ff0e}'
+  is_minus or is_point or unicode.category(char) == :dash_punctuation
+}
+
+// These don't part a sign from its number, as in "-(2)".
+fn may_follow_sign(char: Char) -> Bool {
+  char is '(' | '"' | '\'' | '’' or unicode.is_default_ignorable(char)
+}
+
 // Returns the verb that the words begin with, and how many of them it takes up.
 pub fn leading_verb(said: [Text]) -> (Verb, Int)? {
   claim if result is some((_, size)) { 1 <= size <= said.size }
