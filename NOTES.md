@@ -28,7 +28,7 @@
 - The first day has no time limit, and the detective can go straight to any room, but can't touch anything or unsee a clue. Examining on the second day binds nothing.
 - A line that would make a clue is refused if it names another room, or gives a direction along with a floor or "all", as in "examine the floor upstairs" or "look down at the floor". "The path" is always the garden's.
 - A line that names the floor and then a fitting near it, as in "the footprints around the pond", is refused. A mess that's on a fitting means that fitting.
-- On either day, examining a detail together with another detail, an item or my shoes is refused, even in "examine the ruby in the safe" or "open the piano with the poker". Water, mud and soot count as items. "The mess on the vase" is one detail, and so are prints or a puddle there, but "the floor", "the ground" and "the tiles" are always a second.
+- On either day, examining a detail together with another detail, an item or my shoes is refused, even in "examine the ruby in the safe" or "open the piano with the poker". Water, mud and soot count as items, and so does a bottle, jar, sack or bag. "The mess on the vase" is one detail, and so are prints or a puddle there, but "the floor", "the ground" and "the tiles" are always a second.
 - Examining is refused if the line has "bath room" as two words, or if it would take in the whole room but has a describing word, as in "examine everything wet".
 - `open` or `unlock` examines any hiding place but the safe. `crack` and `force` only open the safe, and never examine anything, even a photograph.
 - Word order mostly doesn't count: in an action with an item and a fitting, the item is used on the fitting. So "knock the jam off the cake" squashes the cake with the jam.

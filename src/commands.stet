@@ -308,7 +308,8 @@ fn examine(said: [Text], found: Mentions, house: House) -> Command {
   }
 
   if found.spot is some(spot) {
-    if not found.items.is_empty() or found.has_shoes or name_floor_besides(said, spot, house.here) {
+    has_item = not found.items.is_empty() or said.any(word => vocabulary.is_container(word))
+    if has_item or found.has_shoes or name_floor_besides(said, spot, house.here) {
       fail one_at_a_time()
     }
 

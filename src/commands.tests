@@ -383,7 +383,8 @@ fn expect_two_things(room: Room, one: Str, other: Str) {
 test "however a detail is joined to another, an item or my shoes, examining them is refused" {
   spot = each(Spot.all)
   mess = if spot.kind == :floor { "prints" } else { "mess on the {spot.noun}" }
-  for thing in Item.all.map(item => item.name) + ["my shoes", "feet", "water", "mud", "soot"] {
+  others = ["my shoes", "feet", "water", "mud", "soot", "bottle", "jar", "sack", "bag"]
+  for thing in Item.all.map(item => item.name) + others {
     expect_two_things(spot.room, spot.noun, thing)
     expect_two_things(spot.room, mess, thing)
   }

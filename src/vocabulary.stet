@@ -76,6 +76,9 @@ pub fn is_adjective(word: Str) -> Bool { is_among(word, adjectives) }
 // These mean the floor, unless they're said to be on a fitting.
 pub fn is_mess(word: Str) -> Bool { word is "footprints" | "prints" | "puddle" | "mess" }
 
+// These are trifles, but they can only belong to an item.
+pub fn is_container(word: Str) -> Bool { word is "bottle" | "jar" | "sack" | "bag" }
+
 // A photograph isn't a Noun, since it can only be examined.
 pub fn is_photo(word: Str) -> Bool { word is "photo" | "photograph" }
 
@@ -165,7 +168,7 @@ pub fn leading_name(said: [Text]) -> (Noun, Int)? {
   head = try noun(said[at])
   tail_size = match said[at + 1..] {
     ["of", word, ..] if noun(word) == head => 2
-    ["bottle" | "jar" | "sack" | "bag", ..] => 1
+    [word, ..] if is_container(word) => 1
     ["in", word, ..] if noun(word) is some(:room(_)) => 2
     ["in", "the", word, ..] if noun(word) is some(:room(_)) => 3
     else => 0
