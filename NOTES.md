@@ -1,7 +1,8 @@
 # Notes
 
 ## Open questions
-- **What does a photograph show if it's taken in the middle of a long walk?** The walk is one action, and the camera used to see the whole of any action that had begun. That would let a room entered later mend or spoil a photograph, against rule 9. Here it sees just the rooms whose five minutes had begun, as if they'd been typed one by one.
+- **Does rule 14 reach the mirror?** `write -5` gives 5, and `write 1½` gives 1. Here a message isn't taken for a number, and its punctuation is dropped as ever.
+- **Should "examine the mess on my hands", or "on me", be refused?** Those are neither items nor shoes, so here the line binds the floor.
 
 ## Rules that must always hold
 1. Every case can be solved, with every detail examined and all three photographs opened. Its clues come from a day that I could really play, by typing ordinary commands.
@@ -9,7 +10,7 @@
 3. A detail that I never examined can't cause a paradox, except at the moment of an opened photograph that shows it. A photograph that I never opened can't cause one.
 4. Every clue that I examined has to come true, just as I saw it. If one doesn't, the report lists it as a paradox.
 5. The report explains each clue by what really happened on my day, and never by something that I took back or that was later covered up. For a photograph, that goes up to its moment.
-6. A command that's refused or misunderstood costs me nothing: no time passes and nothing changes. A misread action that `undo` takes back doesn't break this rule.
+6. A command that's refused or misunderstood costs me nothing: no time passes and nothing changes. A misread action that `undo` takes back doesn't break this rule, and nor does one that reaches six, though it can't be undone.
 7. A line makes clues only of the details that it names, in the room that I'm in.
 8. A hint's advice can be followed when it's given, and ruins no other clue for good. If the cat or six o'clock may get in the way, the hint says so.
 9. A photograph is judged by its own moment alone. Any way of getting there counts, and nothing afterward can mend or spoil it, except `undo`.
@@ -56,7 +57,7 @@
 - Each case has three sealed photographs, whose times the opening gives. If its solution has N lines, photograph K is taken at the time shown after the first K×N/4, rounded down. It shows my room, what `inventory` says, and every detail of that room.
 - On the first day, in any room, `examine photo 2` opens a photograph and binds it for good. "Photograph" will do, and so will `look at`, `open` or any other verb for examining. The line is refused unless 1, 2 or 3 follows, with no other words but "at", "the", "my", "sealed", "number" and "please". `examine all` opens none. On the second day I can look again at an opened one, and the rest stay sealed.
 - A photograph binds only its own moment. Its details don't become six o'clock clues, stop shimmering or count as traces found.
-- At a photograph's time I have to be in its room, with every sentence true, so carrying something extra spoils it. The camera sees every action begun before that time, and none begun at it or later. For this, and for the report on it, each room of a long walk counts as an action. It sees the cat's mischief only if its time is noon or later.
+- At a photograph's time I have to be in its room, with every sentence true, so carrying something extra spoils it. The camera sees every action begun before that time, and none begun at it or later. For this, and for the report on it, each room of a long walk counts as an action, so it sees just the rooms whose five minutes had begun. It sees the cat's mischief only if its time is noon or later.
 - The action that reaches or passes a photograph's time says how it came out, and undoing that action makes it due again. `finish` counts as a wait until six, and the report may tell it as one, but only the report says how its photographs came out.
 - `notes`, and the list at dawn, end with the opened photographs in order: whole while due, and then just how each came out. Until one has come out right, nothing says that every clue holds or that tomorrow is free.
 - If a photograph has failed, a hint names the earliest and says to undo. Otherwise, while any is due, it lists what isn't yet true of the earliest, and adds only a warning if the cat is set to spoil a clue or an opened photograph. The first day's hint never speaks of photographs.

@@ -45,6 +45,11 @@ If you dare, `examine photo 1`, 2 or 3 on the first day. Each photograph shows a
 your room, what you're carrying, and every detail there. Once it's opened, that moment has to come
 true as well. The top rank, Commissioner, takes all three. NOTES.md has the finer rules.
 
+There are two limits to know of:
+
+- An action that reaches six brings the report and can't be undone, even if it was misread.
+- A point between digits goes on the mirror as a colon, so `write 3.14` gives 3:14.
+
 ## What's proved
 
 These rules share three gaps, which are only tested: how a line is split into words and what each
@@ -62,8 +67,9 @@ word means, that the second day's commands and the report use these rules, and a
 - A detail becomes a clue just when you examine it, in its room, on the first day. No command
   removes a clue or changes what it demands.
 - A typed line makes a clue only if it has a verb for examining, names that detail (or says "floor"
-  or "all", with no direction), and names no other room. Which detail is meant when a line names two
-  is only tested.
+  or "all", with no direction), and names no other room, no other fitting, no item and not your
+  shoes. It's only tested that a line is refused for naming a floor or a jar as well, for "bath
+  room", or for a describing word with "all", and that `crack` and `force` never examine.
 - Photographs aside, the paradoxes are exactly the clues that the house doesn't bear out. So an
   unexamined detail is never one, and two days that agree on the examined details have the same ones.
 
@@ -79,6 +85,8 @@ word means, that the second day's commands and the report use these rules, and a
 - The camera sees every action begun before its time and no other. Each room of a long walk counts
   by itself, and the cat's mischief shows only once it has happened. No later action changes what the
   camera saw. That the cat strikes at noon, and when a walk's later rooms begin, are only tested.
+- The warning about the cat never advises leaving him for later while a photograph that shows him,
+  carried or in a hiding place, is still due. Which photograph it names is only tested.
 
 ### The second day
 
@@ -111,10 +119,13 @@ word means, that the second day's commands and the report use these rules, and a
   events that the model blames. Only some of the actions' stories have their wording checked.
 - Every case's photographs show the moments that the model gives. On two thousand random days with
   `undo`, they come out as the model says, and the report tells just the events that it blames.
-  Thirteen whole games, in test/transcripts, are checked word for word.
+  Twenty whole games, in test/transcripts, are checked word for word.
 - What hints and notes say of photographs. The advice to take the cat is tried from every room
-  before noon, and doesn't cost the photograph that's due, if he's loose at that moment. It does
-  cost one that shows him carried, which is a bug (see REVIEWS.md).
+  before noon, and doesn't cost the photograph that's due, if he's loose at that moment. On five
+  hundred random days, it names the earliest due photograph that shows him.
+- In five hundred cases, the case's own day meets every demand that the notes make at dawn.
+- A wait, a photograph or a setting of the clock is refused for a fraction or a negative number.
+- Every accent and vowel sign in Unicode stays with its letter on the mirror, and splits no word.
 - On three thousand random days, each piece of advice about a clue works when it's typed in, and
   ruins no other clue for good, unless the cat or the hour gets in the way and the hint warned of
   that.

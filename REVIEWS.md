@@ -132,3 +132,8 @@ the piano. `south`, `take cat`, `parlour`, `put cat in piano`, `finish` ends wit
 - Play on a real terminal and through pipes, with a line sent in pieces, Ctrl-D, Ctrl-C, a stop and
   resume, non-blocking or closed input, a byte-order mark and NUL bytes. Output to a full disk ends
   the game with a message and exit code 101.
+
+## Since those reviews
+
+Their three bugs are fixed, and the owner has decided the rest. README.md gives the two limits that
+stay.
