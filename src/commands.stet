@@ -140,7 +140,7 @@ pub fn parse(line: Str, house: House) -> Command {
     else => {}
   }
 
-  interpret(verb, first, rest, house)
+  interpret(verb, first, rest, mentions(rest, house.here), house)
 }
 
 // A photograph can't be sealed again, so the words have to name just one, and nothing else.
@@ -235,20 +235,23 @@ fn Mentions.item(self) -> Item? {
   @items.first()
 }
 
-// `word` is the verb as it was typed, for asking what was left out.
-fn interpret(verb: Verb, word: Str, said: [Text], house: House) -> Command {
-  claim if succeeds {
-    every spot: Spot {
-      if spot.room == house.here and (result == :examine(spot) or result == :examine_all) {
-        verb is :examine | :look | :open and point_to(said, spot) and name_nothing_but(said, spot)
+// `word` is the verb as it was typed, for asking what was left out. `said` is the words after it.
+fn interpret(verb: Verb, word: Str, said: [Text], found: Mentions, house: House) -> Command {
+  claim if succeeds and result is :examine(_) | :examine_all {
+    verb is :examine | :look | :open
+      and (every room in found.rooms { room == house.here })
+      and found.items.is_empty()
+      and not found.has_shoes
+      and if result is :examine(spot) {
+        found.spot == spot and (spot.kind != :floor or found.ways.is_empty())
+      } else {
+        found.has_everything and found.spot is none and found.ways.is_empty()
       }
-    }
   }
 
   claim if succeeds and result is :sleep | :finish | :quit { verb is :sleep | :finish | :quit }
   claim if succeeds { result is not :examine_photo(_) }
 
-  found = mentions(said, house.here)
   match verb {
     :go => go(found, house.here)
     :look => if found == (Mentions {}) { :look } else { examine(said, found, house) }
@@ -297,16 +300,6 @@ fn go(found: Mentions, here: Room) -> Command {
 
 // A clue can't be unseen, so a line that may be about another thing or another room is refused.
 fn examine(said: [Text], found: Mentions, house: House) -> Command {
-  proved require is_drawn_from(found, said)
-
-  claim if succeeds {
-    every spot: Spot {
-      if spot.room == house.here and (result == :examine(spot) or result == :examine_all) {
-        point_to(said, spot) and name_nothing_but(said, spot)
-      }
-    }
-  }
-
   if found.spot is some(spot) {
     has_item = not found.items.is_empty() or said.any(word => vocabulary.is_container(word))
     if has_item or found.has_shoes or name_floor_besides(said, spot, house.here) {
