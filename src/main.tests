@@ -39,6 +39,13 @@ test "a wrong option is refused" with scenarios {
   with_game(() => { expect run_command(arguments).exit_code == 2 })
 }
 
+test "a solution has to be of some case" with scenarios {
+  with_game(() => {
+    refused = run_command("--solution")
+    expect refused.exit_code == 2 and refused.stdout == "" and refused.stderr.contains("--case")
+  })
+}
+
 test "the game in README.md plays as it says, and a refused line costs no time" with scenarios {
   input = "examine clock\ngo to the parlour\nexamine vase\nsleep\neast\nkick the clock\nxyzzy\nsing\nwest\nwait until 10:55\nkick the clock\nfinish\n"
   with_game(() => {
