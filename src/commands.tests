@@ -588,3 +588,27 @@ test "a point between digits is a time, and a sign only matters where a number i
   expect in_room(:hall, "wait - 5 minutes") == :act(:wait_until(9 * 60 + 5))
   expect message_from("catch-22") == "CATCH 22"
 }
+
+// Each of these lines has more than one thing wrong with it.
+test objection {
+  :hall, "x xyzzy photo 1 bath room"   => "Which photograph: 1, 2 or 3?"
+  :hall, "open xyzzy in the bath room" => "Examine what? LOOK lists what's here."
+  :hall, "x clock xyzzy vase"          => "I don't know the word \"xyzzy\"."
+  :hall, "x clock vase xyzzy"          => "One thing at a time, please."
+  :hall, "x floor clock xyzzy"         => "One thing at a time, please."
+  :hall, "x floor clock xyzzy off"     => "I don't know the word \"xyzzy\"."
+  :hall, "x clock floor xyzzy"         => "I don't know the word \"xyzzy\"."
+  :hall, "x clock key xyzzy"           => "I don't know the word \"xyzzy\"."
+  :hall, "x mess at the vase and off"  => "One thing at a time, please."
+  :hall, "x study mess on the vase"    => "One thing at a time, please."
+  :hall, "x floor and the study"       => "One thing at a time, please."
+  :hall, "x study floor upstairs"      => "For this room, just EXAMINE FLOOR or EXAMINE ALL. For another, GO there first."
+  :hall, "set xyzzy clock to -3"       => "Try SET CLOCK TO 3:15."
+  :hall, "set vase upstairs to 3"      => "Set what?"
+  :hall, "wait -10 hours"              => "Try WAIT, WAIT 20 MINUTES or WAIT UNTIL 3:15."
+  :hall, "fill xyzzy jug"              => "The jug never runs dry. For a flood, RUN BATH."
+  :hall, "kick all my shoes upstairs"  => "One thing at a time, please."
+  :hall, "stroke xyzzy"                => "I don't know the word \"xyzzy\"."
+  :hall, "map clock vase xyzzy"        => "One thing at a time, please."
+  :hall, "quit xyzzy"                  => "That can't be taken back. If you mean it, just type QUIT."
+}
