@@ -34,6 +34,8 @@ pub type Action =
 
 pub data Refusal { reason: Text }
 
+pub fn refusal(reason: Str) -> Refusal { Refusal { reason } }
+
 pub fn perform(edit house: House, action: Action) -> Text {
   claim if succeeds and laws.is_sound(old house) {
     laws.is_sound(house) and laws.mends_nothing(old house, house)
@@ -70,8 +72,6 @@ pub fn perform(edit house: House, action: Action) -> Text {
     :wait_until(time) => wait_until(house, time)
   }
 }
-
-fn refusal(reason: Str) -> Refusal { Refusal { reason } }
 
 pub fn need_room(house: House, room: Room) {
   if room != house.here {

@@ -1,6 +1,6 @@
 // Turns a typed line into a command, and an action back into a line that could be typed.
 import unicode
-import ./actions { Action, Refusal }
+import ./actions { Action, Refusal, refusal }
 import ./day
 import ./hours { Time }
 import ./house { House }
@@ -37,8 +37,6 @@ data Mentions {
   has_everything: Bool = false,
   has_trifle: Bool = false,
 }
-
-fn refusal(reason: Str) -> Refusal { Refusal { reason } }
 
 spec fn says(said: [Text], noun: Noun) -> Bool {
   any word in said {

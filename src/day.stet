@@ -1,5 +1,5 @@
 // Tomorrow as it's lived: time passes, and a diary keeps what happened and how it left the house.
-import ./actions { Action, Refusal }
+import ./actions { Action, refusal }
 import ./hours { Time }
 import ./house { House }
 import ./laws
@@ -110,7 +110,7 @@ pub fn Day.act(edit self, action: Action) {
 // Each room goes in the diary just as if it had been typed by itself, apart from its origin.
 fn Day.walk(edit self, goal: Room) {
   if arrival_in(@house(), goal) > hours.evening {
-    fail Refusal { reason: "There isn't time to get there before six." }
+    fail refusal("There isn't time to get there before six.")
   }
 
   route = @house().here.route_to(goal)
@@ -151,7 +151,7 @@ fn events_from(take house: House, action: Action) -> List<Event> {
   }
 
   start = house.now
-  if start == hours.evening { fail Refusal { reason: "The day is over." } }
+  if start == hours.evening { fail refusal("The day is over.") }
   story = actions.perform(edit house, action)
   end: Time = if action is :wait_until(time) {
     time

@@ -1,4 +1,5 @@
 import random
+import ./actions { Refusal }
 import ./helpers
 import ./house { Trace }
 import ./manor { Room }

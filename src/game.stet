@@ -1,5 +1,5 @@
 // One game, from the investigation to the report. It takes a line and returns the answer.
-import ./actions { Action, Refusal }
+import ./actions { Action, refusal }
 import ./cases { Case }
 import ./commands { Command }
 import ./day { Day }
@@ -125,8 +125,6 @@ fn Game.read_notes(self) -> Text {
   :tomorrow(lived) = @phase else return screens.clues_today(@notes)
   screens.clues_tomorrow(@notes, lived)
 }
-
-fn refusal(reason: Str) -> Refusal { Refusal { reason } }
 
 // Only today's examining makes clues. Tomorrow's just shows how things stand.
 fn Game.examine(edit self, spots: [Spot]) -> Text {
