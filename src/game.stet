@@ -131,7 +131,7 @@ fn Game.examine(edit self, spots: [Spot]) -> Text {
   house = @house()
   for spot in spots { actions.need_room(house, spot.room) }
   if @phase is not :today(_) {
-    return spots.map(spot => prose.trace(spot, house.trace(spot))).join("\n")
+    return spots.map(spot => prose.detail(house, spot)).join("\n")
   }
 
   var text = ""

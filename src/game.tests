@@ -47,7 +47,7 @@ test "walking and looking about make no clues, and give none away" {
   for room in Room.all {
     text = game.type_in([room.name, "x cat", "notes", "look"])
     for spot in Spot.all {
-      expect not text.contains(prose.trace(spot, game.notes.foreseen.trace(spot)))
+      expect not text.contains(prose.detail(game.notes.foreseen, spot))
     }
   }
 
@@ -428,8 +428,7 @@ test "a case's own day meets every demand that the notes make at dawn" {
       }
 
       for house in moments {
-        truths =
-          [prose.inventory(house)] + Spot.all.map(spot => prose.trace(spot, house.trace(spot)))
+        truths = [prose.inventory(house)] + Spot.all.map(spot => prose.detail(house, spot))
         expect (number, demand, truths.has(demand)) == (number, demand, true)
       }
     }

@@ -48,7 +48,7 @@ fn for_clues(notes: Notebook, house: House) -> Text {
   }
 
   advice = ways(notes, house, spot).map(way => wording(house, way)).join(" Or ")
-  "Still to come true: {prose.trace(spot, notes.foreseen.trace(spot))}\n{advice}{warnings(notes, house)}"
+  "Still to come true: {prose.detail(notes.foreseen, spot)}\n{advice}{warnings(notes, house)}"
 }
 
 // Noon or six o'clock may come while the advice is being followed.

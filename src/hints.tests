@@ -263,7 +263,7 @@ fn paradoxes_after_hints(notes: Notebook) -> List<Spot> {
     hint = for_tomorrow(notes, lived)
     if lived.see_to_cat(hint) { continue }
     spot = notes.paradoxes(lived.house())
-        .first_where(spot => hint.contains(prose.trace(spot, notes.foreseen.trace(spot))))
+        .first_where(spot => hint.contains(prose.detail(notes.foreseen, spot)))
       else break
     wanted = notes.foreseen.trace(spot)
     lived.follow(ways(notes, lived.house(), spot)[0], spot, wanted) catch _ {

@@ -95,5 +95,5 @@ pub fn Photo.differences(self, house: House) -> List<(Text, Text)> {
 }
 
 fn describe(house: House, room: Room) -> List<Text> {
-  [prose.inventory(house)] + room.spots().map(spot => prose.trace(spot, house.trace(spot)))
+  [prose.inventory(house)] + room.spots().map(spot => prose.detail(house, spot))
 }

@@ -3,6 +3,9 @@ import ./hours
 import ./house { House, Trace }
 import ./manor { Item, Place, Room, Spot }
 
+// The sentence for one detail, as it is in this house.
+pub fn detail(house: House, spot: Spot) -> Text { trace(spot, house.trace(spot)) }
+
 // Says all that a trace holds and no more, so two traces look alike just when they count alike.
 pub fn trace(spot: Spot, seen: Trace) -> Text {
   match seen {

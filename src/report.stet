@@ -23,7 +23,7 @@ pub fn closing(notes: Notebook, lived: Day) -> Text {
     ),
     section(
       "True because you left well alone",
-      kept.filter(spot => not caused.has(spot)).map(spot => state(house, spot)),
+      kept.filter(spot => not caused.has(spot)).map(spot => prose.detail(house, spot)),
     ),
     section("The photographs, explained", right.map(photo => photo_explained(lived, photo))),
     section(
@@ -31,7 +31,10 @@ pub fn closing(notes: Notebook, lived: Day) -> Text {
       paradoxes.map(spot => contradicted(notes, lived, spot))
         + failed.map(photo => photo_contradicted(lived, photo)),
     ),
-    section("Never examined, and so nobody's business", unseen.map(spot => state(house, spot))),
+    section(
+      "Never examined, and so nobody's business",
+      unseen.map(spot => prose.detail(house, spot)),
+    ),
     verdict(notes, paradoxes.size + failed.size),
   ].join("")
 }
@@ -41,12 +44,12 @@ fn section(heading: Str, entries: [Text]) -> Text {
   "{heading}:\n{entries.map(entry => "- {entry}\n").join("")}\n"
 }
 
-fn state(house: House, spot: Spot) -> Text { prose.trace(spot, house.trace(spot)) }
-
-fn explained(lived: Day, spot: Spot) -> Text { state(lived.house(), spot) + history(lived, spot) }
+fn explained(lived: Day, spot: Spot) -> Text {
+  prose.detail(lived.house(), spot) + history(lived, spot)
+}
 
 fn contradicted(notes: Notebook, lived: Day, spot: Spot) -> Text {
-  "You saw: {state(notes.foreseen, spot)}\n  But now: {explained(lived, spot)}"
+  "You saw: {prose.detail(notes.foreseen, spot)}\n  But now: {explained(lived, spot)}"
 }
 
 fn photo_explained(lived: Day, photo: Photo) -> Text {

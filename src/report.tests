@@ -77,8 +77,8 @@ test "each clue is in the report once, and is a paradox just if it reads differe
   text = report_on(script, examined, deeds)
   var paradox_count = 0
   for spot in Set.of(examined) {
-    seen = state(day.replay(script).house(), spot)
-    is_kept = seen == state(day.replay(deeds).house(), spot)
+    seen = prose.detail(day.replay(script).house(), spot)
+    is_kept = seen == prose.detail(day.replay(deeds).house(), spot)
     expect text.count("- {seen}\n") == if is_kept { 1 } else { 0 }
     expect text.count("- You saw: {seen}\n") == if is_kept { 0 } else { 1 }
     if not is_kept { paradox_count += 1 }

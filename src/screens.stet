@@ -119,7 +119,7 @@ pub fn clues_tomorrow(notes: Notebook, lived: Day) -> Text {
 }
 
 fn bullets(notes: Notebook, spots: [Spot]) -> Text {
-  prose.bullets(spots.map(spot => prose.trace(spot, notes.foreseen.trace(spot))))
+  prose.bullets(spots.map(spot => prose.detail(notes.foreseen, spot)))
 }
 
 // Remarks on the clues that an action has made true, or spoiled, and on the photographs whose time
