@@ -22,10 +22,9 @@ pub data Case { number: Number, incident: Incident, script: List<Action> }
 
 // The only source of clues: the house as it's left by really playing the script.
 pub fn Case.evening(self) -> House {
-  lived = day.replay(@script) catch refusal {
-    panic("a case's script was refused: {refusal.reason}")
-  }
-
+  var lived = Day.new()
+  play(edit lived, @script)
+  lived.finish()
   lived.house()
 }
 
@@ -33,18 +32,20 @@ pub fn Case.evening(self) -> House {
 pub fn Case.photos(self) -> List<Photo> {
   var lived = Day.new(), taken = List<Photo>(), played = 0
   for number in 1..=photos.count {
-    while played < number * @script.size / (photos.count + 1) {
-      lived.act(@script[played]) catch refusal {
-        panic("a case's script was refused: {refusal.reason}")
-      }
-
-      played += 1
-    }
-
+    moment = number * @script.size / (photos.count + 1)
+    play(edit lived, @script[played..moment])
+    played = moment
     taken.push(Photo { number, scene: lived.house() })
   }
 
   taken
+}
+
+// A script is made by playing it, so only a bug could have it refused when it's played again.
+fn play(edit lived: Day, script: [Action]) {
+  for action in script {
+    lived.act(action) catch refusal { panic("a case's script was refused: {refusal.reason}") }
+  }
 }
 
 type Errand = incident | trail | spill | hide | smash | doodle | scrawl | stop_clock | move_cat
