@@ -1,3 +1,4 @@
+import ./helpers { word_for }
 import ./house { Message }
 import ./manor { Stain }
 
@@ -133,7 +134,7 @@ test "naming what the floor is next to never turns a command on that thing" {
   for verb in verbs_with_objects {
     for object in ["the floor", "the footprints", "the ink on the ground", "the hat at the floor"] {
       for near in ["under", "underneath", "around", "at", "and", "from", "out of"] {
-        short = "{verb.phrases.cut('|').0} {object}"
+        short = "{word_for(verb)} {object}"
         long = "{short} {near} the {spot.noun}"
         intended = meaning(spot.room, short)
         expect (long, meaning(spot.room, long) else intended) == (long, intended)
@@ -147,7 +148,7 @@ test "a line that's only about me or my belongings is never taken to be about th
   for thing in ["my hands", "me", "my bag", "the sack", "the jar", "the bottle", "the stone"] {
     for verb in verbs_with_objects {
       for object in [thing, "everything on {thing}", "all of {thing}"] {
-        line = "{verb.phrases.cut('|').0} {object}"
+        line = "{word_for(verb)} {object}"
         command = meaning(room, line) else continue
         if command is :act(:sing | :dance) { continue }
         expect (line, command is :examine(_) | :examine_all | :act(_)) == (line, false)
@@ -186,7 +187,7 @@ test "a line that points to anywhere else does nothing here" {
     expect outcome(here, "set the clock {place} to 3") is none
     for verb in verbs_with_objects.filter(verb => verb != :go) {
       for object in objects {
-        line = "{verb.phrases.cut('|').0} {object} {place}"
+        line = "{word_for(verb)} {object} {place}"
         expect (line, outcome(here, line) is none) == (line, true)
       }
     }

@@ -229,14 +229,6 @@ pub fn Day.until(self, time: Time) -> Day {
   Day { diary: copy @diary[..@last_seen(time) + 1] }
 }
 
-// Plays a whole day, and fails if any of the actions is refused.
-pub fn replay(script: [Action]) -> Day {
-  var day = Day.new()
-  for action in script { day.act(action) }
-  day.finish()
-  day
-}
-
 // Returns the position in the diary of the event that left a spot as it is now, or none if the spot
 // has been like that all day. This looks at the house, so no action can forget to own up.
 pub fn Day.cause_of(self, spot: Spot) -> Int? {

@@ -1,26 +1,20 @@
 import random
 import ./actions { Refusal }
-import ./helpers
+import ./helpers { day_after, replay }
 import ./house { Trace }
 import ./manor { Room }
 import ./rulebook { Model }
 
-fn lived(actions: [Action]) -> Day {
-  var day = Day.new()
-  for action in actions { day.act(action) }
-  day
-}
-
 test "an action happens at the time shown, and takes five minutes" {
-  day = lived([:wait_until(10 * 60 + 37), :stop_clock])
+  day = day_after([:wait_until(10 * 60 + 37), :stop_clock])
   expect day.house().trace(:clock) == :stopped(10 * 60 + 37)
   expect day.house().now == 10 * 60 + 42
 }
 
 test "time only goes forward, and stops at six" {
-  expect lived([:dance, :wait_until(hours.morning)]) fails Refusal { .. }
-  expect lived([:wait_until(hours.evening - 1), :dance]).is_over()
-  expect lived([:wait_until(hours.evening), :dance]) fails Refusal { .. }
+  expect day_after([:dance, :wait_until(hours.morning)]) fails Refusal { .. }
+  expect day_after([:wait_until(hours.evening - 1), :dance]).is_over()
+  expect day_after([:wait_until(hours.evening), :dance]) fails Refusal { .. }
 }
 
 test "the cat has his lunch even if the day is finished early" {
@@ -54,7 +48,7 @@ test "the cat damages one thing, at noon, in whichever room he's loose" {
     (:garden, :begonias, :ruined),
   )
 
-  var day = lived(with_cat_in(room) + [:wait_until(11 * 60 + 59)])
+  var day = day_after(with_cat_in(room) + [:wait_until(11 * 60 + 59)])
   expect not Spot.all.any(spot => day.house().is_disturbed(spot))
   day.act(:wait_until(12 * 60))
   expect Spot.all.filter(spot => day.house().is_disturbed(spot)) == [prey]
@@ -76,7 +70,7 @@ test "the cat leaves alone what's past harming, and gets no credit for it" {
   )
 
   script = with_cat_in(room) + [deed]
-  expect replay(script).house().marks == lived(script).house().marks
+  expect replay(script).house().marks == day_after(script).house().marks
   expect not replay(script).diary.any(event => event.story.contains("wakes at noon"))
 }
 
@@ -86,8 +80,8 @@ test "the cat's turn comes just once" {
 }
 
 test "undo takes back an action along with the cat's mischief" {
-  var day = lived([:dance, :wait_until(hours.noon)])
-  expect day.undo() and day == lived([:dance])
+  var day = day_after([:dance, :wait_until(hours.noon)])
+  expect day.undo() and day == day_after([:dance])
   expect day.undo() and day == Day.new()
   expect not day.undo()
 }
@@ -97,7 +91,7 @@ test "a long walk leaves the house as its rooms do one by one, and one undo take
   if start == goal { return }
 
   // This leaves a spill in the kitchen, and jam on the shoes.
-  var before = lived([:go(:kitchen), :daub(:jam, :kitchen_floor)])
+  var before = day_after([:go(:kitchen), :daub(:jam, :kitchen_floor)])
   if start != :kitchen { before.act(:go(start)) }
   before.act(:wait_until(each(10 * 60, 11 * 60 + 45, 11 * 60 + 50, 11 * 60 + 58, 17 * 60 + 45)))
 
@@ -111,16 +105,16 @@ test "a long walk leaves the house as its rooms do one by one, and one undo take
 }
 
 test "a long walk has to end by six, but a step next door only has to begin before it" {
-  expect lived([:go(:study), :wait_until(17 * 60 + 45), :go(:garden)]).is_over()
-  expect lived([:go(:study), :wait_until(17 * 60 + each(46..60)), :go(:garden)]) fails Refusal {
+  expect day_after([:go(:study), :wait_until(17 * 60 + 45), :go(:garden)]).is_over()
+  expect day_after([:go(:study), :wait_until(17 * 60 + each(46..60)), :go(:garden)]) fails Refusal {
     reason: "There isn't time to get there before six.",
   }
 
-  expect lived([:wait_until(17 * 60 + 59), :go(:kitchen)]).is_over()
+  expect day_after([:wait_until(17 * 60 + 59), :go(:kitchen)]).is_over()
 }
 
 test "the cause is the event that lasted" {
-  day = lived([
+  day = day_after([
     :go(:study),
     :daub(:ink, :portrait),
     :pick_up(:ink),
@@ -136,16 +130,16 @@ test "the cause is the event that lasted" {
 }
 
 test "a camera sees an action begun before its time, and not one begun at it" {
-  day = lived([:wait_until(10 * 60), :stop_clock, :wind_clock])
+  day = day_after([:wait_until(10 * 60), :stop_clock, :wind_clock])
   expect day.house_at(hours.morning) == House {}
   expect day.house_at(10 * 60).trace(:clock) == :plain
   expect day.house_at(each(10 * 60 + 1, 10 * 60 + 5)).trace(:clock) == :stopped(10 * 60)
   expect day.house_at(10 * 60 + 6).trace(:clock) == :plain
-  expect day.until(10 * 60 + 5) == lived([:wait_until(10 * 60), :stop_clock])
+  expect day.until(10 * 60 + 5) == day_after([:wait_until(10 * 60), :stop_clock])
 }
 
 test "a camera sees the cat's mischief only from noon, even when one wait passes both" {
-  day = lived([:wait_until(each(12 * 60, 13 * 60)), :go(:kitchen)])
+  day = day_after([:wait_until(each(12 * 60, 13 * 60)), :go(:kitchen)])
   expect day.house_at(11 * 60 + 59).trace(:cake) == :plain
   expect day.house_at(12 * 60).trace(:cake) == :nibbled and day.house_at(12 * 60).here == :hall
   expect day.until(11 * 60 + 59).cause_of(:cake) is none
@@ -161,7 +155,7 @@ test "a day is just its actions, whatever was refused or undone" (moves: List<Ac
     }
   }
 
-  expect day == lived(day.actions())
+  expect day == day_after(day.actions())
 }
 
 // Tries whatever comes to mind until six, and now and then takes something back.

@@ -1,6 +1,6 @@
 import random
 import ./actions { Refusal }
-import ./helpers
+import ./helpers { replay, word_for }
 import ./rulebook { Model, Shot, View }
 import ./vocabulary
 
@@ -148,7 +148,7 @@ test "no short line makes a clue of what it doesn't name" {
     for first in sample_words {
       for second in sample_words {
         for third in sample_words.first_items(if is_examining { sample_words.size } else { 1 }) {
-          said = [verb.phrases.cut('|').0, first, second, third]
+          said = [word_for(verb), first, second, third]
           for spot in game.clues_from(here, said.join(" ")) {
             expect (said, spot, is_examining and may_make_clue(said, here, spot))
               == (said, spot, true)
@@ -265,7 +265,7 @@ test "a refused line changes nothing, and tomorrow never changes the notebook" (
   for (verb, item, spot, room) in lines {
     if game.is_over() { return }
     before = copy game
-    line = "{verb.phrases.cut('|').0} {item?.name else ""} {spot?.noun else room?.name else ""}"
+    line = "{word_for(verb)} {item?.name else ""} {spot?.noun else room?.name else ""}"
     _ = game.respond(line) catch _ { expect game == before }
     if before.phase is :tomorrow(_) { expect game.notes == before.notes }
   }
@@ -423,7 +423,7 @@ test "a case's own day meets every demand that the notes make at dawn" {
     for room in Room.all { _ = game.type_in([room.name, "x all"]) }
     for line in game.type_in(["x photo 1", "x photo 2", "x photo 3", "sleep", "notes"]).lines() {
       demand = line.strip_prefix("  - ") else {
-        moments = moments_under(line, day.replay(case.script))
+        moments = moments_under(line, replay(case.script))
         continue
       }
 
@@ -494,7 +494,7 @@ fn news_of(photo: Wanted, model: Model) -> Text {
 
 fn expect_report_on(opened: [Wanted], model: Model, take game: Game) {
   :tomorrow(so_far) = game.phase else panic("the day isn't over yet")
-  diary = day.replay(so_far.actions()).diary
+  diary = replay(so_far.actions()).diary
   text = game.respond("finish")
   var events_told = 0
   for photo in opened {

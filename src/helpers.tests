@@ -1,10 +1,40 @@
-// Makes up long, busy days. A generated list of actions is mostly refused, since it seldom names
-// what's in the room.
+// What the tests of several modules share: days, notebooks and photographs to try things on.
 import random { Rng }
 import ./actions { Action }
 import ./day { Day }
 import ./house { House, Message }
 import ./manor { Item, Room, Spot }
+import ./notebook { Notebook }
+import ./photos { Photo }
+import ./vocabulary { Verb }
+
+// Plays a day as far as these actions go, and fails if any of them is refused.
+pub fn day_after(script: [Action]) -> Day {
+  var lived = Day.new()
+  for action in script { lived.act(action) }
+  lived
+}
+
+// Plays these actions, and then lets the day run out.
+pub fn replay(script: [Action]) -> Day {
+  var lived = day_after(script)
+  lived.finish()
+  lived
+}
+
+pub fn photo_after(number: photos.Number, script: [Action]) -> Photo {
+  Photo { number, scene: day_after(script).house() }
+}
+
+pub fn notes_on(foreseen: House, examined: [Spot]) -> Notebook {
+  var notes = Notebook.new(foreseen)
+  for spot in examined { _ = notes.examine(spot) }
+  notes
+}
+
+// Returns the first of a verb's phrases. They're all read as that verb, as vocabulary.stet tests,
+// so a test that tries every verb on many lines can make do with one.
+pub fn word_for(verb: Verb) -> Str { verb.phrases.cut('|').0 }
 
 pub fn pick<T: Copy>(edit rng: Rng, choices: [T]) -> T {
   rng.choice(choices) else panic("there's always something to pick")
@@ -17,7 +47,8 @@ fn lean<T: Copy>(edit rng: Rng, likely: [T], all: [T]) -> T {
 
 const messages: List<Message> = ["BOO", "BUY MILK"]
 
-// Returns an action of any kind, which is likely to be aimed at what's within reach.
+// Returns an action of any kind, which is likely to be aimed at what's within reach. A generated
+// action is mostly refused, since it seldom names what's in the room.
 pub fn whim(edit rng: Rng, house: House) -> Action {
   spot = lean(edit rng, house.here.spots(), Spot.all)
   item = lean(edit rng, Item.all.filter(item => house.is_at_hand(item)), Item.all)

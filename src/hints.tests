@@ -2,15 +2,9 @@ import random
 import ./cases
 import ./commands
 import ./day { Day }
-import ./helpers
+import ./helpers { notes_on, replay }
 import ./house { Trace }
 import ./vocabulary
-
-fn notes_on(foreseen: House, spots: [Spot]) -> Notebook {
-  var notes = Notebook.new(foreseen)
-  for spot in spots { _ = notes.examine(spot) }
-  notes
-}
 
 fn Day.type_in(edit self, line: Str) {
   :act(action) = commands.parse(line, @house()) else panic("a hint only advises actions")
@@ -149,7 +143,7 @@ fn Day.is_cats_work(self, spot: Spot) -> Bool {
 
 test "the longest errand can be run without a warning until ten past five" {
   notes = notes_on(
-    day.replay([
+    replay([
       :go(:bathroom),
       :pick_up(:jug),
       :go(:hall),
@@ -200,7 +194,7 @@ fn advice(spot: Spot, wanted: Trace, lines: Str) -> Text {
     foreseen.mark(spot, wanted)
   }
 
-  hint = for_tomorrow(notes_on(foreseen, [spot]), day_after(lines))
+  hint = for_tomorrow(notes_on(foreseen, [spot]), day_after_typing(lines))
   hint.trim_prefix("Still to come true: {prose.trace(spot, wanted)}\n")
 }
 
@@ -240,7 +234,7 @@ test advice {
 }
 
 test "a hint about a floor comes after any other" {
-  notes = notes_on(day.replay([:go(:study), :daub(:ink, :study_floor), :sing]).house(), [
+  notes = notes_on(replay([:go(:study), :daub(:ink, :study_floor), :sing]).house(), [
     :study_floor,
     :window,
   ])
@@ -306,7 +300,7 @@ test "wherever the cat and I are, and however late, the hints keep him from ever
   expect notes.paradoxes(lived.house()) == []
 }
 
-fn day_after(lines: Str) -> Day {
+fn day_after_typing(lines: Str) -> Day {
   var lived = Day.new()
   for line in lines.split(',').filter(line => not line.is_empty()) {
     lived.type_in(line) catch refusal { panic("{refusal.reason}") }
@@ -320,7 +314,7 @@ fn photo_advice(lines: Str) -> Text {
   case = cases.generate(12)
   var notes = notes_on(case.evening(), [:portrait])
   for photo in case.photos()[..2] { notes.open(photo) }
-  for_tomorrow(notes, day_after(lines))
+  for_tomorrow(notes, day_after_typing(lines))
 }
 
 test photo_advice {
@@ -337,8 +331,8 @@ test photo_advice {
 // The only clue there can be is that the cake is untouched.
 fn cat_advice(has_clue: Bool, foretold: Str, lines: Str) -> Text {
   var notes = notes_on(House {}, if has_clue { [:cake] } else { [] })
-  notes.open(Photo { number: 3, scene: day_after(foretold).house() })
-  hint = for_tomorrow(notes, day_after(lines))
+  notes.open(Photo { number: 3, scene: day_after_typing(foretold).house() })
+  hint = for_tomorrow(notes, day_after_typing(lines))
   hint.cut_text("\nMind the cat, who's loose in the kitchen, and will get at the cake at noon. ").1
     else ""
 }
@@ -379,7 +373,7 @@ test "wherever and whenever a photograph is due, the advice to take the cat neve
 // Takes three photographs of one day that's much taken up with the cat, opens some, and asks for a
 // hint after each of its actions. Returns each piece of advice that says he's needed.
 fn pose_with_the_cat(seed: u64) -> List<Text> {
-  var rng = random.new(seed), days: List<Day> = [day_after("s")]
+  var rng = random.new(seed), days: List<Day> = [day_after_typing("s")]
   while days.size < 40 {
     var next = copy days[days.size - 1]
     spot = helpers.pick(edit rng, next.house().here.spots())

@@ -1,17 +1,9 @@
 import random
 import ./actions { Action }
-import ./helpers
-
-fn lived(actions: [Action]) -> Day {
-  var day = Day.new()
-  for action in actions { day.act(action) }
-  day
-}
+import ./helpers { day_after, photo_after }
 
 // At 9:15, the detective is in the parlour with the hat, and the vase is smashed.
-fn smashed_vase() -> Photo {
-  Photo { number: 2, scene: lived([:pick_up(:hat), :go(:parlour), :sing]).house() }
-}
+fn smashed_vase() -> Photo { photo_after(2, [:pick_up(:hat), :go(:parlour), :sing]) }
 
 test "a photograph shows the room, the inventory and every detail there" {
   expect smashed_vase().caption() == "Photograph 2 shows you in the parlour at 9:15."
@@ -35,19 +27,19 @@ test "a photograph is judged by its own moment" {
     ([:go(:parlour), :sing, :go(:hall), :pick_up(:hat), :go(:parlour)], :failed),
   )
 
-  expect smashed_vase().outcome(lived(actions)) == outcome
+  expect smashed_vase().outcome(day_after(actions)) == outcome
 }
 
 test "a photograph in the middle of a long walk shows only as far as I'd got" {
-  walk = lived([:go(:study), :go(:garden)])
-  expect Photo { number: 1, scene: lived([:dance, :dance]).house() }.outcome(walk) == :right
-  expect Photo { number: 1, scene: lived([:go(:garden)]).house() }.outcome(walk) == :failed
+  walk = day_after([:go(:study), :go(:garden)])
+  expect photo_after(1, [:dance, :dance]).outcome(walk) == :right
+  expect photo_after(1, [:go(:garden)]).outcome(walk) == :failed
 }
 
 test "something extra in my hands or on my shoes spoils a photograph" {
-  photo = Photo { number: 1, scene: lived([:go(:parlour), :dance]).house() }
-  expect photo.outcome(lived([:stop_clock, :go(:parlour)])) == :right
-  expect photo.outcome(lived([:go(:parlour), each(:pick_up(:coal), :step_in(:fireplace))]))
+  photo = photo_after(1, [:go(:parlour), :dance])
+  expect photo.outcome(day_after([:stop_clock, :go(:parlour)])) == :right
+  expect photo.outcome(day_after([:go(:parlour), each(:pick_up(:coal), :step_in(:fireplace))]))
     == :failed
 }
 

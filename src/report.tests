@@ -1,12 +1,10 @@
 import random
 import ./actions { Action }
-import ./helpers
+import ./helpers { notes_on, photo_after, replay }
 import ./rulebook { Model }
 
 fn report_on(foretold: [Action], examined: [Spot], played: [Action]) -> Text {
-  var notes = Notebook.new(day.replay(foretold).house())
-  for spot in examined { _ = notes.examine(spot) }
-  closing(notes, day.replay(played))
+  closing(notes_on(replay(foretold).house(), examined), replay(played))
 }
 
 test "the report tells what was really done, and not what the case had in mind" {
@@ -77,8 +75,8 @@ test "each clue is in the report once, and is a paradox just if it reads differe
   text = report_on(script, examined, deeds)
   var paradox_count = 0
   for spot in Set.of(examined) {
-    seen = prose.detail(day.replay(script).house(), spot)
-    is_kept = seen == prose.detail(day.replay(deeds).house(), spot)
+    seen = prose.detail(replay(script).house(), spot)
+    is_kept = seen == prose.detail(replay(deeds).house(), spot)
     expect text.count("- {seen}\n") == if is_kept { 1 } else { 0 }
     expect text.count("- You saw: {seen}\n") == if is_kept { 0 } else { 1 }
     if not is_kept { paradox_count += 1 }
@@ -89,7 +87,7 @@ test "each clue is in the report once, and is a paradox just if it reads differe
 }
 
 test "footprints are traced to shoes with the same stain" (tries: List<(manor.Room, Action)>) {
-  lived = day.replay(muddle_through(tries))
+  lived = replay(muddle_through(tries))
   for spot in Spot.all {
     :footprints(stain) = lived.house().trace(spot) else continue
     expect lived.cause_of(spot) is some(at)
@@ -112,7 +110,7 @@ const pond_then_puddle: List<Action> = [
 ]
 
 test "footprints are blamed on the last thing to dirty the shoes, even with the same stain" {
-  expect explained(day.replay(pond_then_puddle + [:go(:hall), :go(:study)]), :study_floor) == """
+  expect explained(replay(pond_then_puddle + [:go(:hall), :go(:study)]), :study_floor) == """
     There are wet footprints on the study floor.
         At 9:40: You walk into the kitchen, and straight through the spilt water.
         At 9:50: You walk into the study, leaving wet footprints, which use up the last of the water.
@@ -120,7 +118,7 @@ test "footprints are blamed on the last thing to dirty the shoes, even with the 
 }
 
 test "a spill and footprints on one long walk are each told by their own room and time" {
-  lived = day.replay([:go(:kitchen), :daub(:jam, :kitchen_floor), :go(:garden), :go(:study)])
+  lived = replay([:go(:kitchen), :daub(:jam, :kitchen_floor), :go(:garden), :go(:study)])
   expect explained(lived, :study_floor) == """
     There are jammy footprints on the study floor.
         At 9:15: You walk into the kitchen, and straight through the spilt jam.
@@ -129,14 +127,14 @@ test "a spill and footprints on one long walk are each told by their own room an
 }
 
 test "footprints that were danced out of a spill owe nothing to the shoes" {
-  expect explained(day.replay(pond_then_puddle + [:dance]), :kitchen_floor) == """
+  expect explained(replay(pond_then_puddle + [:dance]), :kitchen_floor) == """
     There are wet footprints on the kitchen floor.
         At 9:45: You tango through the spilt water until nothing is left of it but footprints.
     """
 }
 
 test "a trace that's made twice over is explained by the first time" {
-  text = explained(day.replay([:set_clock(75), :set_clock(75)]), :clock)
+  text = explained(replay([:set_clock(75), :set_clock(75)]), :clock)
   expect text.contains("At 9:00:") and text.count("At ") == 1
 }
 
@@ -153,11 +151,10 @@ fn expect_true_accounts(seed: u64) {
     models.push(next)
   }
 
-  var model = copy models[models.size - 1], notes = Notebook.new(House {})
+  var model = copy models[models.size - 1]
   model.finish()
   lived.finish()
-  for spot in Spot.all { _ = notes.examine(spot) }
-  text = closing(notes, lived)
+  text = closing(notes_on(House {}, Spot.all), lived)
   for spot, events in model.accounts {
     told = events.map(at => "    At {hours.text(lived.diary[at].time)}: {lived.diary[at].story}\n")
     expect text.contains("{prose.trace(spot, model.seen(spot))}\n{told.join("")}")
@@ -263,17 +260,10 @@ test "a slow, messy day that leaves the same clues ends with the same verdict" {
   expect tidy_verdict is some(words) and words.contains("promoted") and messy_verdict == words
 }
 
-// Takes a photograph after the last of these actions.
-fn photo_after(number: photos.Number, script: [Action]) -> Photo {
-  var lived = Day.new()
-  for action in script { lived.act(action) }
-  Photo { number, scene: lived.house() }
-}
-
 test "a photograph is explained by what had happened by then, each event once and in order" {
   script: List<Action> = [:go(:garden), :step_in(:begonias), :put(:gnome, :pond), :dance]
   photo = photo_after(1, [Action.go(:parlour)] + script)
-  lived = day.replay([Action.go(:kitchen)] + script + [:pick_up(:gnome), :daub(:flowerpot, :pond)])
+  lived = replay([Action.go(:kitchen)] + script + [:pick_up(:gnome), :daub(:flowerpot, :pond)])
   expect photo_explained(lived, photo) == """
     Photograph 1 shows you in the garden at 9:25.
         At 9:10: You march up and down in the begonias until they lie flat. Your shoes are now muddy.
@@ -284,7 +274,7 @@ test "a photograph is explained by what had happened by then, each event once an
 
 test "a photograph in the middle of a long walk is explained by the room that it shows" {
   photo = photo_after(1, [:dance, :dance, :go(:kitchen)])
-  expect photo_explained(day.replay([:go(:study), :go(:garden)]), photo) == """
+  expect photo_explained(replay([:go(:study), :go(:garden)]), photo) == """
     Photograph 1 shows you in the kitchen at 9:15.
         At 9:10: You walk into the kitchen.
     """
@@ -293,18 +283,17 @@ test "a photograph in the middle of a long walk is explained by the room that it
 test "finishing is the last action before a photograph, and the cat is told of only from noon" {
   time = each(12 * 60 - 1, 12 * 60)
   text =
-    photo_explained(day.replay([:go(:kitchen)]), photo_after(1, [:go(:kitchen), :wait_until(time)]))
+    photo_explained(replay([:go(:kitchen)]), photo_after(1, [:go(:kitchen), :wait_until(time)]))
   expect text.contains("\n    At 9:05: You stand about, looking shrewd, until 6:00.")
   expect text.contains("\n    At 12:00: The cat") == (time == 12 * 60)
 }
 
 test "each failed photograph is one paradox, after the others" {
-  var notes = Notebook.new(day.replay([:stop_clock]).house())
-  _ = notes.examine(:clock)
+  var notes = notes_on(replay([:stop_clock]).house(), [:clock])
   notes.open(photo_after(3, [:dance, :dance, :go(:study)]))
   notes.open(photo_after(2, [:pick_up(:key), :put(:hat, :doormat)]))
   notes.open(photo_after(1, [:dance]))
-  expect closing(notes, day.replay([:sing])).starts_with("""
+  expect closing(notes, replay([:sing])).starts_with("""
     The photographs, explained:
     - Photograph 1 shows you in the hall at 9:05.
         At 9:00: You sing an aria, and attempt the top C. Somewhere, a dog howls.
@@ -323,5 +312,5 @@ test "each failed photograph is one paradox, after the others" {
 
     Never examined
     """)
-  expect closing(notes, day.replay([:sing])).contains("\n3 paradoxes.")
+  expect closing(notes, replay([:sing])).contains("\n3 paradoxes.")
 }
