@@ -1,5 +1,5 @@
 // Advice on bringing a clue about. It draws on the notebook alone, and never on the case's own day.
-import ./actions
+import ./cat
 import ./day { Day }
 import ./hours { Dial }
 import ./house { House, fresh_floors }
@@ -27,7 +27,7 @@ pub fn for_tomorrow(notes: Notebook, lived: Day) -> Text {
 
   house = lived.house()
   next = notes.photos_due(house).first() else return for_clues(notes, house)
-  warning = cat_warning(notes, house) else return for_photo(next, house)
+  warning = cat.warning(notes, house) else return for_photo(next, house)
   "{for_photo(next, house)}\n{warning}"
 }
 
@@ -43,7 +43,7 @@ fn for_clues(notes: Notebook, house: House) -> Text {
   // Floors come last, since running other errands tends to tread on them.
   unmet = notes.paradoxes(house).sorted_by(spot => spot.kind == :floor)
   spot = unmet.first() else {
-    warning = cat_warning(notes, house) else return all_clear(house)
+    warning = cat.warning(notes, house) else return all_clear(house)
     return "Every clue holds for now.\n{warning}"
   }
 
@@ -54,7 +54,7 @@ fn for_clues(notes: Notebook, house: House) -> Text {
 // Noon or six o'clock may come while the advice is being followed.
 fn warnings(notes: Notebook, house: House) -> Text {
   var text = ""
-  if cat_warning(notes, house) is some(warning) { text.add("\n{warning}") }
+  if cat.warning(notes, house) is some(warning) { text.add("\n{warning}") }
   if house.now > hours.evening - most_actions * day.minutes_per_action {
     text.add("\nIt's getting late. If there isn't time before six, UNDO your way back.")
   }
@@ -62,84 +62,12 @@ fn warnings(notes: Notebook, house: House) -> Text {
   text
 }
 
-fn cat_warning(notes: Notebook, house: House) -> Text? {
-  var at_risk = notes.clues.filter(spot => is_at_risk(notes.foreseen, house, spot))
-  for photo in notes.photos.filter(photo => photo.time() >= hours.noon) {
-    at_risk.append(photo.room().spots().filter(spot => is_at_risk(photo.scene, house, spot)))
-  }
-
-  spot = try at_risk.first()
-  remedy = remedy_wording(cat_remedy(notes, house, spot.room))
-  "Mind the cat, who's loose in the {spot.room.name}, and will get at the {spot.noun} at noon. {remedy}"
-}
-
-// What to do about the cat.
-type Remedy =
-  | undo
-  | take_now
-  | take_for(photos.Number)
-  | needed_later(photos.Number)
-  | take_after(photos.Number)
-  | take_at_a_risk
-
-spec fn is_in_view(photo: Photo, item: Item) -> Bool {
-  photo.scene.place_of(item) == :carried or any spot: Spot {
-    spot.room == photo.scene.here and photo.scene.place_of(item) == :inside(spot)
-  }
-}
-
-// Fetching or carrying the cat can spoil a photograph, so unless one shows him, that's only
-// advised for after the last.
-fn cat_remedy(notes: Notebook, house: House, room: Room) -> Remedy {
-  // He's never to be left for later while a photograph that shows him is still to be taken.
-  claim if result is :take_after(_) {
-    every photo in notes.photos { photo.scene.now <= house.now or not is_in_view(photo, :cat) }
-  }
-
-  if day.arrival_in(house, room) >= hours.noon { return :undo }
-  due = notes.photos_due(house)
-  if due.find_where(photo => photo.shows(:cat)) is some(at) {
-    return if at == 0 { :take_for(due[at].number) } else { :needed_later(due[at].number) }
-  }
-
-  last = due.last() else return :take_now
-  if day.arrival_in(last.scene, room) >= hours.noon { return :take_at_a_risk }
-  :take_after(last.number)
-}
-
-fn remedy_wording(remedy: Remedy) -> Text {
-  match remedy {
-    :undo => "UNDO until there's time to TAKE him."
-    :take_now => "TAKE him before then."
-    :take_for(number) => "TAKE him before then. He's needed for photograph {number}."
-    :needed_later(number) =>
-      "He's needed for photograph {number}, but taking him may spoil an earlier one."
-    :take_after(number) =>
-      "TAKE him before then. Leave that until photograph {number} has come out."
-    :take_at_a_risk => "Taking him would stop that, but may spoil a photograph."
-  }
-}
-
-fn is_at_risk(foreseen: House, house: House, spot: Spot) -> Bool {
-  wanted = foreseen.trace(spot)
-
-  // A stopped clock is safe from him only until it's wound.
-  if spot == :clock and wanted == :plain { return prowling_ground(house) == :hall }
-  damage = left_to_cat(house).trace(spot)
-  damage != house.trace(spot) and damage != wanted and wanted != :ruined
-}
-
 pub fn all_clear(house: House) -> Text {
-  if prowling_ground(house) is some(room) {
+  if cat.prowling_ground(house) is some(room) {
     return "Every clue holds for now, but the cat is loose in the {room.name}, and noon is still to come."
   }
 
   "Every clue holds. FINISH when you're ready."
-}
-
-// Returns the room where the cat will do his mischief, if that's still to come.
-fn prowling_ground(house: House) -> Room? {
-  if house.now < hours.noon and house.place_of(:cat) is :loose(room) { room } else { none }
 }
 
 // A way to make a clue come true, or else the first step towards it.
@@ -192,22 +120,12 @@ fn ways(notes: Notebook, house: House, spot: Spot) -> List<Way> {
     (:plain, _) => [:mop]
   }
 
-  if left_to_cat(house).trace(spot) == wanted { found.push(:leave_to_cat) }
+  if cat.after_mischief(house).trace(spot) == wanted { found.push(:leave_to_cat) }
   found
 }
 
 fn is_locked_away(house: House, item: Item) -> Bool {
   house.place_of(item) == :inside(:safe) and not house.is_safe_unlocked
-}
-
-// Returns the house as it will be once the cat has had his turn, if nothing else is done.
-fn left_to_cat(take house: House) -> House {
-  if house.now < hours.noon {
-    house.now = hours.noon
-    _ = actions.let_cat_prowl(edit house)
-  }
-
-  house
 }
 
 table sources(stain: Stain) -> List<Spot> {
@@ -234,7 +152,7 @@ fn ways_to_tread(notes: Notebook, house: House, goal: Room, stain: Stain) -> Lis
 fn ways_to_stop(house: House, dial: Dial) -> List<Way> {
   time = hours.time_shown(dial) else return [:set_clock]
   arrival = day.arrival_in(house, :hall)
-  then = if time < hours.noon { house } else { left_to_cat(house) }
+  then = if time < hours.noon { house } else { cat.after_mischief(house) }
   if arrival > time or time == hours.evening or then.trace(:clock) != :plain { return [:set_clock] }
   [if arrival == time { :stop_on_arrival } else { :wait_and_stop }, :set_clock]
 }

@@ -1,37 +1,9 @@
 import random
 import ./cases
-import ./commands
 import ./day { Day }
 import ./helpers { notes_on, replay }
 import ./house { Trace }
-import ./vocabulary
-
-fn Day.type_in(edit self, line: Str) {
-  :act(action) = commands.parse(line, @house()) else panic("a hint only advises actions")
-  @act(action)
-}
-
-// About half of the walks that there's time for are typed as one line.
-fn Day.walk_to(edit self, goal: Room) {
-  if @diary.size % 2 == 0 and @house().now < day.arrival_in(@house(), goal) <= hours.evening {
-    @type_in("go to the {goal.name}")
-    return
-  }
-
-  for room in @house().here.route_to(goal) { @type_in("go to the {room.name}") }
-}
-
-// Fetches the thing with this name, if any, and types a line in a room.
-fn Day.errand(edit self, room: Room, line: Str, thing: Str = "") {
-  if vocabulary.noun(thing) is some(:item(item)) and @house().place_of(item) != :carried {
-    if @house().place_of(item) is :loose(there) { @walk_to(there) }
-    if @house().place_of(item) is :inside(nook) { @walk_to(nook.room) }
-    @type_in("take the {thing}")
-  }
-
-  @walk_to(room)
-  @type_in(line)
-}
+import ./player { day_after_typing, errand, see_to_cat, type_in, walk_to }
 
 // Does as the hint says, like a player with no ideas of their own. This fails if a line is refused.
 fn Day.follow(edit self, way: Way, spot: Spot, wanted: Trace) {
@@ -42,45 +14,46 @@ fn Day.follow(edit self, way: Way, spot: Spot, wanted: Trace) {
     :undo => while @house().trace(spot) is :ruined | :nibbled { expect @undo() }
     :open_safe => {
       tool = if Int(spot) % 2 == 0 { "key" } else { "poker" }
-      @errand(:study, "open the safe with the {tool}", tool)
+      errand(edit self, :study, "open the safe with the {tool}", tool)
     }
-    :take_out(item) => @errand(room, "take the {item.name}")
-    :mop_first | :mop => @errand(room, "mop the {noun}", "mop")
-    :kick => @errand(room, "kick the {noun}")
-    :throw_something => @errand(room, "throw the gnome at the {noun}", "gnome")
-    :leave_to_cat => @type_in("wait until noon")
-    :eat => @errand(room, "eat the {noun}")
-    :put(item) => @errand(room, "put the {item.name} in the {noun}", item.name)
-    :throw_in(item) => @errand(room, "throw the {item.name} at the {noun}", item.name)
+    :take_out(item) => errand(edit self, room, "take the {item.name}")
+    :mop_first | :mop => errand(edit self, room, "mop the {noun}", "mop")
+    :kick => errand(edit self, room, "kick the {noun}")
+    :throw_something => errand(edit self, room, "throw the gnome at the {noun}", "gnome")
+    :leave_to_cat => type_in(edit self, "wait until noon")
+    :eat => errand(edit self, room, "eat the {noun}")
+    :put(item) => errand(edit self, room, "put the {item.name} in the {noun}", item.name)
+    :throw_in(item) => errand(edit self, room, "throw the {item.name} at the {noun}", item.name)
     :dance => {
-      @errand(room, "dance")
-      @type_in("wipe my feet")
+      errand(edit self, room, "dance")
+      type_in(edit self, "wipe my feet")
     }
     :spill_and_dance(stain) => {
-      @errand(room, "spill some {stain.name}", stain.name)
-      @type_in("dance")
-      @type_in("wipe my feet")
+      errand(edit self, room, "spill some {stain.name}", stain.name)
+      type_in(edit self, "dance")
+      type_in(edit self, "wipe my feet")
     }
     :walk_from(source) => {
-      @errand(source.room, "step in the {source.noun}")
-      if source.room == room { @type_in("dance") } else { @walk_to(room) }
+      errand(edit self, source.room, "step in the {source.noun}")
+      if source.room == room { type_in(edit self, "dance") } else { walk_to(edit self, room) }
     }
     :spill(stain) => {
-      @errand(room, "spill {stain.name}", stain.name)
-      @type_in("wipe my feet")
+      errand(edit self, room, "spill {stain.name}", stain.name)
+      type_in(edit self, "wipe my feet")
     }
     :draw(stain) => {
       verb = if @house().now % 2 == 0 { "draw with" } else { "throw" }
-      @errand(room, "{verb} {stain.name} on the {noun}", stain.name)
+      errand(edit self, room, "{verb} {stain.name} on the {noun}", stain.name)
     }
-    :write(stain) => @errand(room, "write {words} on the mirror in {stain.name}", stain.name)
-    :stop_on_arrival => @errand(room, "stop the clock")
+    :write(stain) =>
+      errand(edit self, room, "write {words} on the mirror in {stain.name}", stain.name)
+    :stop_on_arrival => errand(edit self, room, "stop the clock")
     :wait_and_stop => {
-      @errand(:hall, "wait until {hands}")
-      @type_in("stop the clock")
+      errand(edit self, :hall, "wait until {hands}")
+      type_in(edit self, "stop the clock")
     }
-    :set_clock => @errand(room, "set the clock to {hands}", "key")
-    :wind_clock => @errand(room, "wind the clock", "key")
+    :set_clock => errand(edit self, room, "set the clock to {hands}", "key")
+    :wind_clock => errand(edit self, room, "wind the clock", "key")
   }
 }
 
@@ -155,7 +128,7 @@ test "the longest errand can be run without a warning until ten past five" {
     [:garden_path],
   )
   var lived = Day.new()
-  lived.walk_to(:garden)
+  walk_to(edit lived, :garden)
   lived.act(:wait_until(each(17 * 60 + 10, 17 * 60 + 11, 17 * 60 + 15)))
   expect warnings(notes, lived.house()).contains("getting late")
     == (lived.house().now > 17 * 60 + 10)
@@ -241,21 +214,12 @@ test "a hint about a floor comes after any other" {
   expect for_tomorrow(notes, Day.new()).starts_with("Still to come true: The window is smashed.\n")
 }
 
-// Does what the hint says about the cat, if it says anything, and returns whether it did.
-fn Day.see_to_cat(edit self, hint: Str) -> Bool {
-  if hint.contains("UNDO until there's time to TAKE him") { return @undo() }
-  :loose(room) = @house().place_of(:cat) else return false
-  if not hint.contains("TAKE him") { return false }
-  @errand(room, "take the cat")
-  true
-}
-
 // Plays a day by asking for one hint after another, and taking the first way that each offers.
 fn paradoxes_after_hints(notes: Notebook) -> List<Spot> {
   var lived = Day.new()
   for _ in 0..100 {
     hint = for_tomorrow(notes, lived)
-    if lived.see_to_cat(hint) { continue }
+    if see_to_cat(edit lived, hint) { continue }
     spot = notes.paradoxes(lived.house())
         .first_where(spot => hint.contains(prose.detail(notes.foreseen, spot)))
       else break
@@ -290,25 +254,6 @@ test "a case is solved by following its hints, whatever was examined" (
   expect paradoxes_after_hints(notes_on(cases.generate(number).evening(), examined)) == []
 }
 
-test "wherever the cat and I are, and however late, the hints keep him from every clue" {
-  var lived = Day.new()
-  lived.errand(each(Room.all), "drop the cat", "cat")
-  lived.errand(each(Room.all), "wait until 11:{each(39..60)}")
-  notes = notes_on(House {}, Spot.all)
-  while lived.see_to_cat(for_tomorrow(notes, lived)) {}
-  lived.finish()
-  expect notes.paradoxes(lived.house()) == []
-}
-
-fn day_after_typing(lines: Str) -> Day {
-  var lived = Day.new()
-  for line in lines.split(',').filter(line => not line.is_empty()) {
-    lived.type_in(line) catch refusal { panic("{refusal.reason}") }
-  }
-
-  lived
-}
-
 // Returns the hint when the first two photographs of case 12 are open.
 fn photo_advice(lines: Str) -> Text {
   case = cases.generate(12)
@@ -325,97 +270,4 @@ test photo_advice {
   "wait until 5:55"                  => "Photograph 1 didn't come out as you saw it. UNDO your way back."
   "u, take mop, d, e, sing, wait 60" => "Photograph 2 didn't come out as you saw it. UNDO your way back."
   "u, take mop, d, e, sing, wait 15, w, w, wait 30" => "Still to come true: The portrait has a moustache of soot.\nDRAW on it, or THROW and hope. The coal is in the parlour."
-}
-
-// Returns what the hint says of the cat, given a photograph of the end of one day, and another day.
-// The only clue there can be is that the cake is untouched.
-fn cat_advice(has_clue: Bool, foretold: Str, lines: Str) -> Text {
-  var notes = notes_on(House {}, if has_clue { [:cake] } else { [] })
-  notes.open(Photo { number: 3, scene: day_after_typing(foretold).house() })
-  hint = for_tomorrow(notes, day_after_typing(lines))
-  hint.cut_text("\nMind the cat, who's loose in the kitchen, and will get at the cake at noon. ").1
-    else ""
-}
-
-test cat_advice {
-  true, "wait until 11:50", ""                                      => "TAKE him before then. Leave that until photograph 3 has come out."
-  true, "wait until 11:55", ""                                      => "Taking him would stop that, but may spoil a photograph."
-  true, "wait until 11:50", "wait until 11:50"                      => "TAKE him before then."
-  true, "wait until 1:00", "wait until 11:55"                       => "UNDO until there's time to TAKE him."
-  false, "s, put cat in teapot, wait until noon", ""                => "TAKE him before then. He's needed for photograph 3."
-  false, "s, take cat, e, put cat in pond, w, wait until noon", ""  => "Taking him would stop that, but may spoil a photograph."
-  false, "s, take cat, wait until 1:00", "wait until 11:55"         => "UNDO until there's time to TAKE him."
-  false, "s, put cat in teapot, wait until 11:59", ""               => ""
-  false, "s, put cat in teapot, wait until 1:00", "s, take cat"     => ""
-  false, "s, put cat in teapot, wait until 1:00", "wait until noon" => ""
-  false, "s, put cat in teapot, n, wait until 1:00", ""             => ""
-  false, "s, wait until noon", ""                                   => ""
-}
-
-test "wherever and whenever a photograph is due, the advice to take the cat never costs it" {
-  var foretold = Day.new(), notes = notes_on(House {}, Spot.all)
-  foretold.errand(each(Room.all), "drop the cat", "cat")
-  foretold.walk_to(each(Room.all))
-  var lived = copy foretold
-  wait = "wait until 11:{each(39..60)}"
-  foretold.type_in(wait)
-  photo = Photo { number: 1, scene: foretold.house() }
-  notes.open(photo)
-  hint = for_tomorrow(notes, lived)
-  expect hint.contains("Mind the cat")
-  if not hint.contains("TAKE") { return }
-  if hint.contains("until photograph 1 has come out") { lived.type_in(wait) }
-  expect lived.see_to_cat(hint)
-  lived.finish()
-  expect photo.outcome(lived) == :right and notes.paradoxes(lived.house()) == []
-}
-
-// Takes three photographs of one day that's much taken up with the cat, opens some, and asks for a
-// hint after each of its actions. Returns each piece of advice that says he's needed.
-fn pose_with_the_cat(seed: u64) -> List<Text> {
-  var rng = random.new(seed), days: List<Day> = [day_after_typing("s")]
-  while days.size < 40 {
-    var next = copy days[days.size - 1]
-    spot = helpers.pick(edit rng, next.house().here.spots())
-    room = helpers.pick(edit rng, Room.all)
-    choices: List<actions.Action> = [:pick_up(:cat), :drop(:cat), :put(:cat, spot), :go(room)]
-    next.act(helpers.pick(edit rng, choices)) catch _ { continue }
-    days.push(next)
-  }
-
-  var notes = notes_on(House {}, Spot.all), given = List<Text>()
-  for number in 1..=3 {
-    scene = days[13 * number - rng.below(13)].house()
-    if rng.below(4) > 0 { notes.open(Photo { number, scene }) }
-  }
-
-  for lived in days {
-    hint = for_tomorrow(notes, lived)
-    remedy = hint.cut_text(" at noon. ").1 else continue
-    :loose(room) = lived.house().place_of(:cat) else panic("only a loose cat is warned of")
-    due = notes.photos.filter(photo => photo.outcome(lived) == :due)
-    of_cat = due.filter(photo => photo.sentences().any(line => vocabulary.words(line).has("cat")))
-    if day.arrival_in(lived.house(), room) >= 12 * 60 {
-      expect remedy == "UNDO until there's time to TAKE him."
-    } else if of_cat.min_by(photo => photo.time()) is some(first) {
-      expect remedy
-        == if due.any(photo => photo.time() < first.time()) {
-          "He's needed for photograph {first.number}, but taking him may spoil an earlier one."
-        } else {
-          "TAKE him before then. He's needed for photograph {first.number}."
-        }
-
-      given.push(remedy)
-    } else {
-      expect not remedy.contains("needed")
-    }
-  }
-
-  given
-}
-
-test "the warning names the earliest due photograph that shows the cat, unless it's too late" {
-  var kinds = Set<Text>()
-  for seed in 0..500 { kinds.extend(pose_with_the_cat(u64(seed))) }
-  expect kinds.size == 5  // Any photograph can be the next, and the last two can be a later one.
 }
