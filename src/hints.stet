@@ -20,15 +20,31 @@ pub fn for_today(notes: Notebook) -> Text {
   "EXAMINE what shimmers, in each room. The more of tomorrow's traces you find, the better your report, and the busier your day."
 }
 
+// Unless a photograph has failed, a hint is one piece of advice and then any warnings.
 pub fn for_tomorrow(notes: Notebook, lived: Day) -> Text {
   if notes.failed_photos(lived).first() is some(failed) and failed.news(lived) is some(news) {
     return "{news} UNDO your way back."
   }
 
   house = lived.house()
-  next = notes.photos_due(house).first() else return for_clues(notes, house)
-  warning = cat.warning(notes, house) else return for_photo(next, house)
-  "{for_photo(next, house)}\n{warning}"
+  cat_warning = cat.warning(notes, house)
+  var late_warning: Text? = none
+  advice = if notes.photos_due(house).first() is some(photo) {
+    for_photo(photo, house)
+  } else if next_clue(notes, house) is some(spot) {
+    late_warning = time_warning(house)
+    for_clue(notes, house, spot)
+  } else if cat_warning is none {
+    all_clear(house)
+  } else {
+    "Every clue holds for now."
+  }
+
+  advice + next_line(cat_warning) + next_line(late_warning)
+}
+
+fn next_line(warning: Text?) -> Text {
+  if warning is some(text) { "\n{text}" } else { "" }
 }
 
 fn for_photo(photo: Photo, house: House) -> Text {
@@ -39,27 +55,20 @@ fn for_photo(photo: Photo, house: House) -> Text {
   "{due} Still to come true:{prose.bullets(untrue)}"
 }
 
-fn for_clues(notes: Notebook, house: House) -> Text {
-  // Floors come last, since running other errands tends to tread on them.
-  unmet = notes.paradoxes(house).sorted_by(spot => spot.kind == :floor)
-  spot = unmet.first() else {
-    warning = cat.warning(notes, house) else return all_clear(house)
-    return "Every clue holds for now.\n{warning}"
-  }
-
-  advice = ways(notes, house, spot).map(way => wording(house, way)).join(" Or ")
-  "Still to come true: {prose.detail(notes.foreseen, spot)}\n{advice}{warnings(notes, house)}"
+// Floors come last, since running other errands tends to tread on them.
+fn next_clue(notes: Notebook, house: House) -> Spot? {
+  notes.paradoxes(house).sorted_by(spot => spot.kind == :floor).first()
 }
 
-// Noon or six o'clock may come while the advice is being followed.
-fn warnings(notes: Notebook, house: House) -> Text {
-  var text = ""
-  if cat.warning(notes, house) is some(warning) { text.add("\n{warning}") }
-  if house.now > hours.evening - most_actions * day.minutes_per_action {
-    text.add("\nIt's getting late. If there isn't time before six, UNDO your way back.")
-  }
+fn for_clue(notes: Notebook, house: House, spot: Spot) -> Text {
+  advice = ways(notes, house, spot).map(way => wording(house, way)).join(" Or ")
+  "Still to come true: {prose.detail(notes.foreseen, spot)}\n{advice}"
+}
 
-  text
+// Six o'clock may come while the advice on a clue is being followed.
+fn time_warning(house: House) -> Text? {
+  if house.now <= hours.evening - most_actions * day.minutes_per_action { return none }
+  "It's getting late. If there isn't time before six, UNDO your way back."
 }
 
 pub fn all_clear(house: House) -> Text {

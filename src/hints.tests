@@ -96,7 +96,7 @@ fn follow_every_hint(seed: u64) -> List<Way> {
 
 // A way may only go wrong through the cat or the hour, and then the hint has to have warned of it.
 fn expect_it_works(notes: Notebook, lived: Day, spot: Spot, way: Way) {
-  (wanted, warned) = (notes.foreseen.trace(spot), warnings(notes, lived.house()))
+  (wanted, warned) = (notes.foreseen.trace(spot), for_tomorrow(notes, lived))
   var tried = copy lived, was_refused = false
   tried.follow(way, spot, wanted) catch _ { was_refused = true }
   is_excused = (tried.is_over() and warned.contains("getting late"))
@@ -130,8 +130,7 @@ test "the longest errand can be run without a warning until ten past five" {
   var lived = Day.new()
   walk_to(edit lived, :garden)
   lived.act(:wait_until(each(17 * 60 + 10, 17 * 60 + 11, 17 * 60 + 15)))
-  expect warnings(notes, lived.house()).contains("getting late")
-    == (lived.house().now > 17 * 60 + 10)
+  expect for_tomorrow(notes, lived).contains("getting late") == (lived.house().now > 17 * 60 + 10)
   expect_it_works(notes, lived, :garden_path, :spill_and_dance(:water))
 }
 
