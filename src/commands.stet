@@ -1,4 +1,7 @@
 // Turns a typed line into a command, and an action back into a line that could be typed.
+part commands/writing
+part commands/spelling
+
 import unicode
 import ./actions { Action, Refusal, refusal }
 import ./day
@@ -442,52 +445,6 @@ fn set_clock(said: [Text], time: Int, house: House) -> Action {
   :set_clock(hours.dial_at(time))
 }
 
-// Chooses what to draw or write with, if there's only one thing that could be meant.
-fn pigment(house: House) -> Item {
-  usable = Item.all.filter(
-    item => item.stain is some(stain) and stain != :water and house.is_at_hand(item)
-  )
-  [only] = usable else fail refusal("With what? Add WITH INK, or jam, coal, flour or mud.")
-  only
-}
-
-// The message is whatever is left of "write MESSAGE on the mirror with the jam".
-fn write(take said: List<Text>, house: House) -> Action {
-  tool =
-    mentions(take_phrase(edit said, ["with", "in", "using"], noun => noun is :item(_)), house.here)
-  surface =
-    mentions(take_phrase(edit said, ["on", "onto"], noun => noun is :spot(_) | :floor), house.here)
-  if surface.spot is not none | some(:mirror) {
-    fail refusal("Only the bathroom mirror takes writing.")
-  }
-
-  tool.need_here(house)
-  surface.need_here(house)
-  if said.is_empty() {
-    fail refusal("Write what? Try WRITE HELLO ON MIRROR WITH JAM.")
-  }
-
-  :write(unicode.upper(said.join(" ")), tool.item() else pigment(house))
-}
-
-// Removes the last phrase such as "with the jar of jam" from the words, and returns it.
-fn take_phrase(
-  edit said: List<Text>,
-  prepositions: [Str],
-  is_wanted: fn(Noun) -> Bool,
-) -> List<Text> {
-  for start in reverse 0..said.size {
-    if not prepositions.has(said[start]) { continue }
-    if vocabulary.leading_name(said[start + 1..]) is some((noun, size)) and is_wanted(noun) {
-      phrase = copy said[start..start + 1 + size]
-      said.remove_range(start, start + 1 + size)
-      return phrase
-    }
-  }
-
-  []
-}
-
 fn wait(said: [Text], now: Time) -> Action {
   match said.filter(word => word != "for").map(word => word[..]) {
     [] => :wait_until(min(now + day.minutes_per_action, hours.evening))
@@ -520,34 +477,4 @@ fn wait_for(count: Str, unit_minutes: Int, now: Time) -> Action {
 
   if units > (hours.evening - now) / unit_minutes { fail outside_hours() }
   :wait_until(now + units * unit_minutes)
-}
-
-pub fn spell(deed: Action) -> Text {
-  match deed {
-    :go(room) => "go to the {room.name}"
-    :pick_up(item) => "take the {item.name}"
-    :drop(item) => "drop the {item.name}"
-    :put(item, spot) => "put the {item.name} {spot.preposition} the {spot.noun}"
-    :unlock_safe(none) => "open the safe"
-    :unlock_safe(some(tool)) => "open the safe with the {tool.name}"
-    :step_in(spot) => "step in the {spot.noun}"
-    :dance => "dance"
-    :wipe_feet => "wipe my feet"
-    :run_bath => "run the bath"
-    :daub(item, :portrait) => "draw on the portrait with the {item.name}"
-    :daub(item, spot) => "spread the {item.name} on the {spot.noun}"
-    :write(message, item) => "write {message} on the mirror with the {item.name}"
-    :clean(spot) => "mop the {spot.noun}"
-    :hit(spot, some(item)) => "hit the {spot.noun} with the {item.name}"
-    :hit(spot, none) => "kick the {spot.noun}"
-    :throw(item, spot) => "throw the {item.name} at the {spot.noun}"
-    :sing => "sing"
-    :play_piano => "play the piano"
-    :eat_cake => "eat the cake"
-    :feed_cat => "give the cake to the cat"
-    :stop_clock => "stop the clock"
-    :set_clock(dial) => "set the clock to {hours.dial_text(dial)}"
-    :wind_clock => "wind the clock"
-    :wait_until(time) => "wait until {hours.text(time)}"
-  }
 }
