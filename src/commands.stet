@@ -3,6 +3,7 @@ part commands/writing
 part commands/spelling
 part commands/times
 part commands/deeds
+part commands/examining
 
 import unicode
 import ./actions { Action, Refusal, refusal }
@@ -146,22 +147,6 @@ pub fn parse(line: Str, house: House) -> Command {
   interpret(verb, first, rest, mentions(rest, house.here), house)
 }
 
-// A photograph can't be sealed again, so the words have to name just one, and nothing else.
-fn photo_number(line: Str, said: [Text]) -> photos.Number {
-  claim if succeeds { name_just_photo(said, result) }
-
-  [noun, digit] = said.filter(word => not vocabulary.is_photo_filler(word)) else fail which_photo()
-  if not vocabulary.is_photo(noun) or vocabulary.has_odd_number(line) { fail which_photo() }
-  match digit {
-    "1" => 1
-    "2" => 2
-    "3" => 3
-    else => fail which_photo()
-  }
-}
-
-fn which_photo() -> Refusal { refusal("Which photograph: 1, 2 or 3?") }
-
 // Nothing is made up, and no detail, item, shoes, room or direction is overlooked.
 spec fn is_drawn_from(found: Mentions, said: [Text]) -> Bool {
   (if found.spot is some(spot) {
@@ -275,72 +260,8 @@ fn interpret(verb: Verb, word: Str, said: [Text], found: Mentions, house: House)
   }
 }
 
-// A clue can't be unseen, so a line that may be about another thing or another room is refused.
-fn examine(said: [Text], found: Mentions, house: House) -> Command {
-  if found.spot is some(spot) {
-    has_item = not found.items.is_empty() or said.any(word => vocabulary.is_container(word))
-    if has_item or found.has_shoes or name_floor_besides(said, spot, house.here) {
-      fail one_at_a_time()
-    }
-
-    found.need_rooms(house)
-    if spot.kind == :floor { found.need_no_way() }
-    return :examine(spot)
-  }
-
-  if found.item() is some(item) { return :examine_item(item) }
-  if found.has_shoes { return :inventory }
-  if found.has_everything and not found.has_trifle {
-    found.need_rooms(house)
-    found.need_no_way()
-    if said.any(word => vocabulary.is_adjective(word)) { fail unclear_examine() }
-    return :examine_all
-  }
-
-  if found.rooms.last() == house.here { return :look }
-  fail unclear_examine()
-}
-
-fn unclear_examine() -> Refusal { refusal("Examine what? LOOK lists what's here.") }
-
-// "Room" is a filler, so these two words would be taken for the bath.
-fn say_bath_room(said: [Text]) -> Bool {
-  for at in 1..said.size {
-    if said[at - 1] == "bath" and said[at] == "room" { return true }
-  }
-
-  false
-}
-
-// `mentions` settles on one spot, and may pass over a floor that's named as well.
-fn name_floor_besides(said: [Text], spot: Spot, here: Room) -> Bool {
-  var is_past_spot = false, previous: Noun? = none
-  for word in said {
-    noun = vocabulary.noun(word)
-    if noun == :spot(spot) { is_past_spot = true }
-    if noun == :floor {
-      // Only a mess can be on a fitting, as in "the mess on the vase".
-      if spot.kind != :floor and (is_past_spot or not vocabulary.is_mess(word)) { return true }
-      if previous is some(:room(room)) and room != spot.room { return true }
-    }
-
-    previous = noun
-  }
-
-  said
-    .split_where(word => word == "and")
-    .any(part => mentions(part, here).spot is some(other) and other != spot)
-}
-
 fn Mentions.need_rooms(self, house: House) {
   for room in @rooms { actions.need_room(house, room) }
-}
-
-// "The floor upstairs" isn't this one, though "up the chimney" can only mean the fireplace.
-fn Mentions.need_no_way(self) {
-  if not @ways.is_empty() {
-    fail refusal("For this room, just EXAMINE FLOOR or EXAMINE ALL. For another, GO there first.")
-  }
 }
 
 fn Mentions.need_here(self, house: House) {
