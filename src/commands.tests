@@ -1,6 +1,46 @@
-import ./helpers { word_for }
+// The tests of the parts, in commands/, use these helpers too.
 
 fn in_room(room: Room, line: Str) -> Command { parse(line, House { here: room }) }
+
+// Returns what a line is taken to ask for, or none if it's refused.
+fn meaning(room: Room, line: Str) -> Command? {
+  in_room(room, line) catch _ { return none }
+}
+
+// Returns why a line is refused, or "" if it isn't.
+fn objection(room: Room, line: Str) -> Text {
+  _ = in_room(room, line) catch refused { return refused.reason }
+  ""
+}
+
+// Returns the house after a line is typed where nearly any action could be done, or none if the
+// line is refused or isn't an action.
+fn outcome(room: Room, line: Str) -> House? {
+  var house = House { here: room }
+  for item in Item.all {
+    house.move(item, if item == :hat { :carried } else { :loose(room) })
+  }
+
+  house.mark(room.floor, :spill(:ink))
+  house.dirty_shoes(:flour)
+  :act(deed) = (parse(line, house) catch _ { return none }) else return none
+  _ = actions.perform(edit house, deed) catch _ { return none }
+  house
+}
+
+// Returns what goes on the mirror, or "" if the line is refused.
+fn message_from(typed: Str) -> Text {
+  if meaning(:study, "write {typed}") is some(:act(:write(message, _))) { message } else { "" }
+}
+
+// Any words at all can be a message.
+const verbs_with_objects: List<Verb> = Verb.all.filter(verb => verb != :write)
+
+test "the plain ways to end a day are understood" {
+  expect in_room(:hall, each("sleep", "Bed!", "go to bed", "go to sleep")) == :sleep
+  expect in_room(:hall, each("finish", "done", "end the day", "finish, please")) == :finish
+  expect in_room(:hall, each("quit", "q")) == :quit
+}
 
 test "a line that's only half understood is refused" {
   line = each(
@@ -34,80 +74,6 @@ test "a line that's only half understood is refused" {
   expect in_room(:kitchen, line) fails Refusal { .. }
 }
 
-test "no line makes the parser panic" (verb: Verb, rest: Text, room: Room) {
-  for phrase in verb.phrases.split('|') {
-    _ = in_room(room, "{phrase} {rest}") catch _ { continue }
-  }
-}
-
-test "the plain ways to end a day are understood" {
-  expect in_room(:hall, each("sleep", "Bed!", "go to bed", "go to sleep")) == :sleep
-  expect in_room(:hall, each("finish", "done", "end the day", "finish, please")) == :finish
-  expect in_room(:hall, each("quit", "q")) == :quit
-}
-
-// Any words at all can be a message.
-const verbs_with_objects: List<Verb> = Verb.all.filter(verb => verb != :write)
-
-// Returns what a line is taken to ask for, or none if it's refused.
-fn meaning(room: Room, line: Str) -> Command? {
-  in_room(room, line) catch _ { return none }
-}
-
-test "naming what the floor is next to never turns a command on that thing" {
-  spot = each(Spot.all.filter(spot => spot.kind != :floor))
-  for verb in verbs_with_objects {
-    for object in ["the floor", "the footprints", "the ink on the ground", "the hat at the floor"] {
-      for near in ["under", "underneath", "around", "at", "and", "from", "out of"] {
-        short = "{word_for(verb)} {object}"
-        long = "{short} {near} the {spot.noun}"
-        intended = meaning(spot.room, short)
-        expect (long, meaning(spot.room, long) else intended) == (long, intended)
-      }
-    }
-  }
-}
-
-test "a line that's only about me or my belongings is never taken to be about the house" {
-  room = each(Room.all)
-  for thing in ["my hands", "me", "my bag", "the sack", "the jar", "the bottle", "the stone"] {
-    for verb in verbs_with_objects {
-      for object in [thing, "everything on {thing}", "all of {thing}"] {
-        line = "{word_for(verb)} {object}"
-        command = meaning(room, line) else continue
-        if command is :act(:sing | :dance) { continue }
-        expect (line, command is :examine(_) | :examine_all | :act(_)) == (line, false)
-      }
-    }
-  }
-}
-
-// Returns the house after a line is typed where nearly any action could be done, or none if the
-// line is refused or isn't an action.
-fn outcome(room: Room, line: Str) -> House? {
-  var house = House { here: room }
-  for item in Item.all {
-    house.move(item, if item == :hat { :carried } else { :loose(room) })
-  }
-
-  house.mark(room.floor, :spill(:ink))
-  house.dirty_shoes(:flour)
-  :act(deed) = (parse(line, house) catch _ { return none }) else return none
-  _ = actions.perform(edit house, deed) catch _ { return none }
-  house
-}
-
-// Returns why a line is refused, or "" if it isn't.
-fn objection(room: Room, line: Str) -> Text {
-  _ = in_room(room, line) catch refused { return refused.reason }
-  ""
-}
-
-// Returns what goes on the mirror, or "" if the line is refused.
-fn message_from(typed: Str) -> Text {
-  if meaning(:study, "write {typed}") is some(:act(:write(message, _))) { message } else { "" }
-}
-
 // Each of these lines has more than one thing wrong with it.
 test objection {
   :hall, "x xyzzy photo 1 bath room"   => "Which photograph: 1, 2 or 3?"
@@ -130,4 +96,10 @@ test objection {
   :hall, "stroke xyzzy"                => "I don't know the word \"xyzzy\"."
   :hall, "map clock vase xyzzy"        => "One thing at a time, please."
   :hall, "quit xyzzy"                  => "That can't be taken back. If you mean it, just type QUIT."
+}
+
+test "no line makes the parser panic" (verb: Verb, rest: Text, room: Room) {
+  for phrase in verb.phrases.split('|') {
+    _ = in_room(room, "{phrase} {rest}") catch _ { continue }
+  }
 }

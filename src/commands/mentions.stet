@@ -1,0 +1,99 @@
+// Sums up what a line mentions after its verb.
+part of commands
+
+data Mentions {
+  items: List<Item> = [],
+  spot: Spot? = none,
+  bearings: List<Bearing> = [],  // There's one for each noun, ending with the spot's.
+  rooms: List<Room> = [],
+  ways: List<Direction> = [],
+  points_away: Bool = false,  // Some way isn't just a part of the verb, as it is in "pick up".
+  has_shoes: Bool = false,
+  has_everything: Bool = false,
+  has_trifle: Bool = false,
+}
+
+// Nothing is made up, and no detail, item, shoes, room or direction is overlooked.
+spec fn is_drawn_from(found: Mentions, said: [Text]) -> Bool {
+  (if found.spot is some(spot) {
+    says(said, :spot(spot)) or (spot.kind == :floor and says(said, :floor))
+  })
+    and (if found.has_everything { says(said, :everything) })
+    and (every spot: Spot {
+      if says(said, :spot(spot)) { found.spot == spot }
+    })
+    and (every item: Item {
+      if says(said, :item(item)) { not found.items.is_empty() }
+    })
+    and (if says(said, :shoes) { found.has_shoes })
+    and (every room: Room {
+      if says(said, :room(room)) { found.rooms.has(room) or found.spot == room.floor }
+    })
+    and every way: Direction {
+      if says(said, :way(way)) { not found.ways.is_empty() }
+    }
+}
+
+fn mentions(said: [Text], here: Room) -> Mentions {
+  claim if succeeds { is_drawn_from(result, said) }
+
+  has_off = said.has("off")
+  var found = Mentions {}, has_floor = false, bearing = Bearing.near
+  for at, word in said {
+    invariant is_drawn_from(found, said[..at])
+    invariant if has_floor { says(said[..at], :floor) }
+
+    bearing = vocabulary.bearing(word) else bearing
+    if vocabulary.is_filler(word) { continue }
+    noun = vocabulary.noun(word) else fail unknown(word)
+    if found.spot is none and not has_floor { found.bearings.push(bearing) }
+    match noun {
+      :item(item) => found.items.push_unique(item)
+      :spot(spot) => {
+        // A mess on or off the mirror is one detail, but "the floor under the mirror" names two.
+        is_beside_floor = has_floor and spot.kind != :floor and bearing != :on and not has_off
+        if is_beside_floor or (found.spot is some(other) and other != spot) { fail one_at_a_time() }
+
+        found.spot = spot
+      }
+      :room(room) => found.rooms.push(room)
+      :way(way) => {
+        found.ways.push(way)
+        if word is not "up" | "down" { found.points_away = true }
+      }
+      :floor => {
+        has_floor = true
+        bearing = :near
+      }
+      :shoes => found.has_shoes = true
+      :everything => found.has_everything = true
+      :trifle => found.has_trifle = true
+    }
+  }
+
+  // In "the hall floor", the room is only a part of the spot's name.
+  if has_floor and found.spot is none { found.spot = (found.rooms.last() else here).floor }
+  found.rooms.retain(room => found.spot != room.floor)
+  found
+}
+
+fn unknown(word: Str) -> Refusal {
+  if hours.parse(word) is none { return refusal("I don't know the word \"{word}\".") }
+  refusal("You can WAIT UNTIL {word}, or SET CLOCK TO {word}.")
+}
+
+fn one_at_a_time() -> Refusal { refusal("One thing at a time, please.") }
+
+fn Mentions.item(self) -> Item? {
+  if @items.size > 1 { fail one_at_a_time() }
+  @items.first()
+}
+
+fn Mentions.need_rooms(self, house: House) {
+  for room in @rooms { actions.need_room(house, room) }
+}
+
+fn Mentions.need_here(self, house: House) {
+  @need_rooms(house)
+  if @points_away { fail refusal("You'd have to GO there first.") }
+}
