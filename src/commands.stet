@@ -64,17 +64,13 @@ pub fn parse(line: Str, house: House) -> Command {
       return :examine_photo(photo_number(line, said[1..]))
     :examine | :look | :open if say_bath_room(rest) => fail unclear_examine()
     :write => return :act(write(rest, house))
-    :wait if vocabulary.has_odd_number(line) => fail unclear_wait()
-    :wait => return :act(wait(rest, house.now))
+    :wait => return :act(wait(line, rest, house.now))
     :go if rest == ["to", "bed"] or rest == ["to", "sleep"] => return :sleep
     :finish if rest == ["day"] or rest == ["the", "day"] => return :finish
     :sleep | :finish | :quit if not rest.all(word => word == "please") =>
       fail refusal("That can't be taken back. If you mean it, just type {unicode.upper(first)}.")
     :flood if rest.has("jug") => fail refusal("The jug never runs dry. For a flood, RUN BATH.")
-    :put if rest.any(word => is_of_clock(word)) and vocabulary.has_odd_number(line) =>
-      fail refusal("Try SET CLOCK TO 3:15.")
-    :put if rest.last() is some(last) and hours.parse(last) is some(time) =>
-      return :act(set_clock(rest[..rest.size - 1], time, house))
+    :put if set_clock(line, rest, house) is some(setting) => return :act(setting)
     else => {}
   }
 

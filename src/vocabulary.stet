@@ -119,10 +119,10 @@ pub fn words(line: Str) -> List<Text> {
 
 // Returns true if `words` would change a number's meaning, by dropping a minus sign or a point
 // before it, or a numeral such as ½.
-pub fn has_odd_number(line: Str) -> Bool {
+pub fn has_unreadable_number(line: Str) -> Bool {
   chars = line.char_list().filter(char => not may_follow_sign(char))
   for at, char in chars {
-    if is_odd_numeral(char) { return true }
+    if is_unreadable_numeral(char) { return true }
     if at + 1 < chars.size and chars[at + 1].is_digit() {
       is_among_digits = at > 0 and chars[at - 1].is_digit()
       if is_sign_or_point(char) and not (char == '.' and is_among_digits) { return true }
@@ -132,7 +132,7 @@ pub fn has_odd_number(line: Str) -> Bool {
   false
 }
 
-fn is_odd_numeral(char: Char) -> Bool {
+fn is_unreadable_numeral(char: Char) -> Bool {
   not char.is_digit() and unicode.category(char) is :decimal_number | :letter_number | :other_number
 }
 

@@ -70,7 +70,7 @@ fn photo_number(line: Str, said: [Text]) -> photos.Number {
   claim if succeeds { name_just_photo(said, result) }
 
   [noun, digit] = said.filter(word => not vocabulary.is_photo_filler(word)) else fail which_photo()
-  if not vocabulary.is_photo(noun) or vocabulary.has_odd_number(line) { fail which_photo() }
+  if not vocabulary.is_photo(noun) or vocabulary.has_unreadable_number(line) { fail which_photo() }
   match digit {
     "1" => 1
     "2" => 2

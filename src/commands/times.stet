@@ -1,7 +1,9 @@
-// Reads the lines that give a time: waiting, and setting the clock.
+// Reads the lines that give a time: waiting, and setting the clock. Each takes the line as it was
+// typed as well as its words, since those have lost any minus sign or fraction.
 part of commands
 
-fn wait(said: [Text], now: Time) -> Action {
+fn wait(line: Str, said: [Text], now: Time) -> Action {
+  if vocabulary.has_unreadable_number(line) { fail unclear_wait() }
   match said.filter(word => word != "for").map(word => word[..]) {
     [] => :wait_until(min(now + day.minutes_per_action, hours.evening))
     ["until" | "till" | "til", word] => wait_until(word)
@@ -35,8 +37,14 @@ fn unclear_wait() -> Refusal { refusal("Try WAIT, WAIT 20 MINUTES or WAIT UNTIL 
 
 fn outside_hours() -> Refusal { refusal("The day runs from nine in the morning until six.") }
 
-fn set_clock(said: [Text], time: Int, house: House) -> Action {
-  found = mentions(said, house.here)
+// Returns none if the words don't end with a time, since "set" is also a way to say "put".
+fn set_clock(line: Str, said: [Text], house: House) -> Action? {
+  if said.any(word => is_of_clock(word)) and vocabulary.has_unreadable_number(line) {
+    fail refusal("Try SET CLOCK TO 3:15.")
+  }
+
+  time = try hours.parse(try said.last())
+  found = mentions(said[..said.size - 1], house.here)
   is_clock = if found.spot is some(spot) { spot == :clock } else { said.has("hands") }
   if not is_clock or found.item() is not none | some(:key) { fail refusal("Set what?") }
   found.need_here(house)
