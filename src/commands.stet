@@ -1,11 +1,6 @@
 // Turns a typed line into a command, and an action back into a line that could be typed.
-part commands/writing
-part commands/spelling
-part commands/times
-part commands/deeds
-part commands/examining
-part commands/mentions
-part commands/terms
+part commands/terms, commands/mentions
+part commands/examining, commands/deeds, commands/writing, commands/times, commands/spelling
 
 import unicode
 import ./actions { Action, Refusal, refusal }
@@ -33,6 +28,8 @@ pub type Command =
   | finish
   | quit
 
+// This only finds the verb, and chooses who reads the rest. A verb's special cases belong to its
+// reader, where the first check that fails gives the refusal, so the order of those checks matters.
 // The house says what "the floor" or "north" means, and what there is to write with.
 pub fn parse(line: Str, house: House) -> Command {
   claim if succeeds {
@@ -55,61 +52,43 @@ pub fn parse(line: Str, house: House) -> Command {
       fail refusal("I don't know how to \"{first}\". HELP lists some things to try.")
     }
 
-    return go(mentions(said, house.here), house.here)
+    return :act(go(said, house.here))
   }
 
   rest = said[size..]
   match verb {
-    :examine | :look | :open if rest.any(word => vocabulary.is_photo(word)) =>
-      return :examine_photo(photo_number(line, said[1..]))
-    :examine | :look | :open if say_bath_room(rest) => fail unclear_examine()
-    :write => return :act(write(rest, house))
-    :wait => return :act(wait(line, rest, house.now))
-    :go if rest == ["to", "bed"] or rest == ["to", "sleep"] => return :sleep
-    :finish if rest == ["day"] or rest == ["the", "day"] => return :finish
-    :sleep | :finish | :quit if not rest.all(word => word == "please") =>
-      fail refusal("That can't be taken back. If you mean it, just type {unicode.upper(first)}.")
-    :flood if rest.has("jug") => fail refusal("The jug never runs dry. For a flood, RUN BATH.")
-    :put if set_clock(line, rest, house) is some(setting) => return :act(setting)
-    else => {}
+    :examine | :look | :open => look_or_open(verb, line, said, rest, house)
+    :go => if is_to_bed(rest) { :sleep } else { :act(go(rest, house.here)) }
+    :write => :act(write(rest, house))
+    :wait => :act(wait(line, rest, house.now))
+    :put => :act(set_clock(line, rest, house) else read_action(verb, first, rest, house))
+    :inventory => without_object(:inventory, rest, house)
+    :notes => without_object(:notes, rest, house)
+    :map => without_object(:map, rest, house)
+    :help => without_object(:help, rest, house)
+    :hint => without_object(:hint, rest, house)
+    :undo => without_object(:undo, rest, house)
+    :sleep => ending(:sleep, first, rest)
+    :finish => ending(:finish, first, rest)
+    :quit => ending(:quit, first, rest)
+    else => :act(read_action(verb, first, rest, house))
   }
-
-  interpret(verb, first, rest, mentions(rest, house.here), house)
 }
 
-// `word` is the verb as it was typed, for asking what was left out. `said` is the words after it.
-fn interpret(verb: Verb, word: Str, said: [Text], found: Mentions, house: House) -> Command {
-  claim if succeeds and result is :examine(_) | :examine_all {
-    verb is :examine | :look | :open
-      and (every room in found.rooms { room == house.here })
-      and found.items.is_empty()
-      and not found.has_shoes
-      and if result is :examine(spot) {
-        found.spot == spot and (spot.kind != :floor or found.ways.is_empty())
-      } else {
-        found.has_everything and found.spot is none and found.ways.is_empty()
-      }
+fn is_to_bed(said: [Text]) -> Bool { said == ["to", "bed"] or said == ["to", "sleep"] }
+
+// The words after such a verb make no difference, as in "help me", but they have to make sense.
+fn without_object(command: Command, said: [Text], house: House) -> Command {
+  _ = mentions(said, house.here)
+  command
+}
+
+// `word` is the verb as it was typed.
+fn ending(command: Command, word: Str, said: [Text]) -> Command {
+  is_of_day = command == :finish and (said == ["day"] or said == ["the", "day"])
+  if not is_of_day and not said.all(other => other == "please") {
+    fail refusal("That can't be taken back. If you mean it, just type {unicode.upper(word)}.")
   }
 
-  claim if succeeds and result is :sleep | :finish | :quit { verb is :sleep | :finish | :quit }
-  claim if succeeds { result is not :examine_photo(_) }
-
-  match verb {
-    :go => go(found, house.here)
-    :look => if found == (Mentions {}) { :look } else { examine(said, found, house) }
-    :examine => examine(said, found, house)
-    :open if found.spot is some(spot) and spot != :safe and spot.kind == :nook =>
-      examine(said, found, house)
-    :stroke => fail refusal("There, there. It doesn't advance the case.")
-    :inventory => :inventory
-    :notes => :notes
-    :map => :map
-    :help => :help
-    :hint => :hint
-    :undo => :undo
-    :sleep => :sleep
-    :finish => :finish
-    :quit => :quit
-    else => :act(action(verb, word, found, house))
-  }
+  command
 }

@@ -1,7 +1,8 @@
 // Works out which walk or other action a line asks for, from its verb and what it mentions.
 part of commands
 
-fn go(found: Mentions, here: Room) -> Command {
+fn go(said: [Text], here: Room) -> Action {
+  found = mentions(said, here)
   var goals = copy found.rooms
   if found.spot is some(spot) {
     if spot.room == here {
@@ -24,10 +25,21 @@ fn go(found: Mentions, here: Room) -> Command {
     fail refusal("One room at a time, please.")
   }
 
-  :act(:go(goal))
+  :go(goal)
 }
 
+fn read_action(verb: Verb, word: Str, said: [Text], house: House) -> Action {
+  // This goes by the word, since the water in "fill the bath with water" is the jug too.
+  if verb == :flood and said.has("jug") {
+    fail refusal("The jug never runs dry. For a flood, RUN BATH.")
+  }
+
+  action(verb, word, mentions(said, house.here), house)
+}
+
+// `word` is the verb as it was typed, for asking what was left out.
 fn action(verb: Verb, word: Str, found: Mentions, house: House) -> Action {
+  if verb == :stroke { fail refusal("There, there. It doesn't advance the case.") }
   if found.has_everything { fail one_at_a_time() }
   if found.has_shoes and verb != :clean { fail refusal("Your shoes pick up what you STEP IN.") }
   found.need_here(house)

@@ -2,7 +2,38 @@
 // line that may be about another thing or another room is refused.
 part of commands
 
+// `said` is all of the line's words, and `rest` is those after its verb.
+fn look_or_open(verb: Verb, line: Str, said: [Text], rest: [Text], house: House) -> Command {
+  // A verb's second word counts here, so that "look all photo 1" is refused.
+  if rest.any(word => vocabulary.is_photo(word)) {
+    return :examine_photo(photo_number(line, said[1..]))
+  }
+
+  if say_bath_room(rest) { fail unclear_examine() }
+  found = mentions(rest, house.here)
+  if verb == :look and found == (Mentions {}) { return :look }
+
+  // To open any hiding place but the safe is just to look inside it.
+  has_no_lock = found.spot is some(spot) and spot.kind == :nook and spot != :safe
+  if verb == :open and not has_no_lock { return :act(action(verb, said[0], found, house)) }
+  examine(rest, found, house)
+}
+
 fn examine(said: [Text], found: Mentions, house: House) -> Command {
+  claim if succeeds and result is :examine(_) | :examine_all {
+    (every room in found.rooms { room == house.here })
+      and found.items.is_empty()
+      and not found.has_shoes
+      and if result is :examine(spot) {
+        found.spot == spot and (spot.kind != :floor or found.ways.is_empty())
+      } else {
+        found.has_everything and found.spot is none and found.ways.is_empty()
+      }
+  }
+
+  claim if succeeds { result is not :sleep | :finish | :quit }
+  claim if succeeds { result is not :examine_photo(_) }
+
   if found.spot is some(spot) {
     has_item = not found.items.is_empty() or said.any(word => vocabulary.is_container(word))
     if has_item or found.has_shoes or name_floor_besides(said, spot, house.here) {
