@@ -40,7 +40,8 @@ pub table Verb | phrases: Str {
   quit         | "quit|q"
 }
 
-// A trifle means nothing by itself, but may go with a name, as in "the jar of jam".
+// A trifle means nothing by itself, but may go with a name, as in "the lump of coal". A container
+// is like one, but can only belong to an item.
 pub type Noun =
   | item(Item)
   | spot(Spot)
@@ -50,6 +51,7 @@ pub type Noun =
   | shoes
   | everything
   | trifle
+  | container
 
 // How a preposition stands to the nouns after it. "And" ends the reach of the one before.
 pub type Bearing = on | off | past | near
@@ -62,22 +64,20 @@ pub table bearing(word: Str) -> Bearing? {
   else                     => none
 }
 
-const adjectives =
-  "rubber|ming|grandfather|anniversary|prize|great|wet|muddy|floury|inky|jammy|sooty"
+const adjectives: List<Str> = [
+  "rubber", "ming", "grandfather", "anniversary", "prize", "great", "wet", "muddy", "floury",
+  "inky", "jammy", "sooty",
+]
 
-const fillers = "the|a|an|my|some|of|room|please|song|" + adjectives
+const fillers: List<Str> =
+  ["the", "a", "an", "my", "some", "of", "room", "please", "song"] + adjectives
 
-fn is_among(word: Str, phrases: Str) -> Bool { phrases.split('|').has(word) }
+pub fn is_filler(word: Str) -> Bool { fillers.has(word) or bearing(word) is not none }
 
-pub fn is_filler(word: Str) -> Bool { is_among(word, fillers) or bearing(word) is not none }
-
-pub fn is_adjective(word: Str) -> Bool { is_among(word, adjectives) }
+pub fn is_adjective(word: Str) -> Bool { adjectives.has(word) }
 
 // These mean the floor, unless they're said to be on a fitting.
 pub fn is_mess(word: Str) -> Bool { word is "footprints" | "prints" | "puddle" | "mess" }
-
-// These are trifles, but they can only belong to an item.
-pub fn is_container(word: Str) -> Bool { word is "bottle" | "jar" | "sack" | "bag" }
 
 // A photograph isn't a Noun, since it can only be examined.
 pub fn is_photo(word: Str) -> Bool { word is "photo" | "photograph" }
@@ -153,7 +153,7 @@ pub fn leading_verb(said: [Text]) -> (Verb, Int)? {
 
   for size in reverse 1..min(said.size, 2) + 1 {
     phrase = said[..size].join(" ")
-    if Verb.all.first_where(verb => is_among(phrase, verb.phrases)) is some(verb) {
+    if Verb.all.first_where(verb => verb.phrases.split('|').has(phrase)) is some(verb) {
       return (verb, size)
     }
   }
@@ -168,7 +168,7 @@ pub fn leading_name(said: [Text]) -> (Noun, Int)? {
   head = try noun(said[at])
   tail_size = match said[at + 1..] {
     ["of", word, ..] if noun(word) == head => 2
-    [word, ..] if is_container(word) => 1
+    [word, ..] if noun(word) == :container => 1
     ["in", word, ..] if noun(word) is some(:room(_)) => 2
     ["in", "the", word, ..] if noun(word) is some(:room(_)) => 3
     else => 0
@@ -178,7 +178,7 @@ pub fn leading_name(said: [Text]) -> (Noun, Int)? {
 }
 
 fn is_modifier(word: Str) -> Bool {
-  is_among(word, fillers) or noun(word) is some(:room(_) | :trifle)
+  fillers.has(word) or noun(word) is some(:room(_) | :trifle | :container)
 }
 
 pub fn noun(word: Str) -> Noun? {
@@ -217,7 +217,7 @@ table synonym(word: Str) -> Noun? {
   "fish"                                => :item(:kipper)
   "admiral"                             => :item(:cat)
   "jewel" or "gem"                      => :item(:ruby)
-  "bottle" or "jar" or "sack" or "bag"  => :trifle
+  "bottle" or "jar" or "sack" or "bag"  => :container
   "lump" or "stone" or "top"            => :trifle
   "hands" or "me"                       => :trifle
   else                                  => none
@@ -233,5 +233,5 @@ test "no phrase belongs to two verbs" {
 }
 
 test "no filler is also a noun" {
-  for word in fillers.split('|') { expect noun(word) is none }
+  for word in fillers { expect noun(word) is none }
 }

@@ -11,7 +11,7 @@ fn look_or_open(verb: Verb, line: Str, said: [Text], rest: [Text], house: House)
 
   if say_bath_room(rest) { fail unclear_examine() }
   found = mentions(rest, house.here)
-  if verb == :look and found == (Mentions {}) { return :look }
+  if verb == :look and found.has_no_noun() { return :look }
 
   // To open any hiding place but the safe is just to look inside it.
   has_no_lock = found.spot is some(spot) and spot.kind == :nook and spot != :safe
@@ -35,7 +35,7 @@ fn examine(said: [Text], found: Mentions, house: House) -> Command {
   claim if succeeds { result is not :examine_photo(_) }
 
   if found.spot is some(spot) {
-    has_item = not found.items.is_empty() or said.any(word => vocabulary.is_container(word))
+    has_item = not found.items.is_empty() or found.has_container
     if has_item or found.has_shoes or name_floor_besides(said, spot, house.here) {
       fail one_at_a_time()
     }
@@ -50,7 +50,7 @@ fn examine(said: [Text], found: Mentions, house: House) -> Command {
   if found.has_everything and not found.has_trifle {
     found.need_rooms(house)
     found.need_no_way()
-    if said.any(word => vocabulary.is_adjective(word)) { fail unclear_examine() }
+    if found.has_adjective { fail unclear_examine() }
     return :examine_all
   }
 

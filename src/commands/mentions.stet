@@ -10,7 +10,9 @@ data Mentions {
   points_away: Bool = false,  // Some way isn't just a part of the verb, as it is in "pick up".
   has_shoes: Bool = false,
   has_everything: Bool = false,
-  has_trifle: Bool = false,
+  has_trifle: Bool = false,  // A container counts as one.
+  has_container: Bool = false,
+  has_adjective: Bool = false,
 }
 
 // Nothing is made up, and no detail, item, shoes, room or direction is overlooked.
@@ -44,7 +46,11 @@ fn mentions(said: [Text], here: Room) -> Mentions {
     invariant if has_floor { says(said[..at], :floor) }
 
     bearing = vocabulary.bearing(word) else bearing
-    if vocabulary.is_filler(word) { continue }
+    if vocabulary.is_filler(word) {
+      if vocabulary.is_adjective(word) { found.has_adjective = true }
+      continue
+    }
+
     noun = vocabulary.noun(word) else fail unknown(word)
     if found.spot is none and not has_floor { found.bearings.push(bearing) }
     match noun {
@@ -68,6 +74,10 @@ fn mentions(said: [Text], here: Room) -> Mentions {
       :shoes => found.has_shoes = true
       :everything => found.has_everything = true
       :trifle => found.has_trifle = true
+      :container => {
+        found.has_trifle = true
+        found.has_container = true
+      }
     }
   }
 
@@ -83,6 +93,8 @@ fn unknown(word: Str) -> Refusal {
 }
 
 fn one_at_a_time() -> Refusal { refusal("One thing at a time, please.") }
+
+fn Mentions.has_no_noun(self) -> Bool { @bearings.is_empty() }
 
 fn Mentions.item(self) -> Item? {
   if @items.size > 1 { fail one_at_a_time() }
