@@ -1,5 +1,5 @@
 // Turns a typed line into a command, and an action back into a line that could be typed.
-part commands/terms, commands/mentions
+part commands/terms, commands/mentions, commands/floors
 part commands/examining, commands/deeds, commands/writing, commands/times, commands/spelling
 
 import unicode

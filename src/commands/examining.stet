@@ -16,10 +16,10 @@ fn look_or_open(verb: Verb, line: Str, said: [Text], rest: [Text], house: House)
   // To open any hiding place but the safe is just to look inside it.
   has_no_lock = found.spot is some(spot) and spot.kind == :nook and spot != :safe
   if verb == :open and not has_no_lock { return :act(action(verb, said[0], found, house)) }
-  examine(rest, found, house)
+  examine(found, house)
 }
 
-fn examine(said: [Text], found: Mentions, house: House) -> Command {
+fn examine(found: Mentions, house: House) -> Command {
   claim if succeeds and result is :examine(_) | :examine_all {
     (every room in found.rooms { room == house.here })
       and found.items.is_empty()
@@ -36,7 +36,7 @@ fn examine(said: [Text], found: Mentions, house: House) -> Command {
 
   if found.spot is some(spot) {
     has_item = not found.items.is_empty() or found.has_container
-    if has_item or found.has_shoes or name_floor_besides(said, spot, house.here) {
+    if has_item or found.has_shoes or found.may_mean_floor_too(spot, house.here) {
       fail one_at_a_time()
     }
 
@@ -74,26 +74,6 @@ fn say_bath_room(said: [Text]) -> Bool {
   }
 
   false
-}
-
-// `mentions` settles on one spot, and may pass over a floor that's named as well.
-fn name_floor_besides(said: [Text], spot: Spot, here: Room) -> Bool {
-  var is_past_spot = false, previous: Noun? = none
-  for word in said {
-    noun = vocabulary.noun(word)
-    if noun == :spot(spot) { is_past_spot = true }
-    if noun == :floor {
-      // Only a mess can be on a fitting, as in "the mess on the vase".
-      if spot.kind != :floor and (is_past_spot or not vocabulary.is_mess(word)) { return true }
-      if previous is some(:room(room)) and room != spot.room { return true }
-    }
-
-    previous = noun
-  }
-
-  said
-    .split_where(word => word == "and")
-    .any(part => mentions(part, here).spot is some(other) and other != spot)
 }
 
 // A photograph can't be sealed again, so the words have to name just one, and nothing else.

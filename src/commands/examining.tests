@@ -43,21 +43,6 @@ test "however a detail is joined to another, an item or my shoes, examining them
   }
 }
 
-test "a mess is the floor's, unless it's on a fitting" {
-  spot = each(Spot.all.filter(spot => spot.kind != :floor))
-  for mess in ["mess", "prints", "footprints", "puddle"] {
-    expect meaning(spot.room, "x the {mess} on the {spot.noun}") == :examine(spot)
-    expect meaning(spot.room, "x the {mess} and the floor") == :examine(spot.room.floor)
-    for line in [
-      "x the {spot.noun} and the {mess}",
-      "x the {spot.noun} in the {mess}",
-      "look at the {mess} and in the {spot.noun}",
-    ] {
-      expect (line, objection(spot.room, line)) == (line, "One thing at a time, please.")
-    }
-  }
-}
-
 test "opening a hiding place is examining it, so it takes no item either" {
   expect objection(:parlour, "open the piano with the poker") == "One thing at a time, please."
 }

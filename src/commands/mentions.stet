@@ -1,4 +1,4 @@
-// Sums up what a line mentions after its verb.
+// Sums up what a line mentions after its verb, in one pass over the words.
 part of commands
 
 data Mentions {
@@ -13,6 +13,12 @@ data Mentions {
   has_trifle: Bool = false,  // A container counts as one.
   has_container: Bool = false,
   has_adjective: Bool = false,
+
+  // These are for the rule in floors.stet.
+  places: List<PlaceWord> = [],
+  has_floor: Bool = false,
+  has_off: Bool,  // It may be anywhere in the line, even among the words that aren't read yet.
+  clauses_with_off: Set<Int> = Set(),
 }
 
 // Nothing is made up, and no detail, item, shoes, room or direction is overlooked.
@@ -39,27 +45,31 @@ spec fn is_drawn_from(found: Mentions, said: [Text]) -> Bool {
 fn mentions(said: [Text], here: Room) -> Mentions {
   claim if succeeds { is_drawn_from(result, said) }
 
-  has_off = said.has("off")
-  var found = Mentions {}, has_floor = false, bearing = Bearing.near
+  var found = Mentions { has_off: said.has("off") }
+  var bearing = Bearing.near, clause = 0, owner: Room? = none
   for at, word in said {
     invariant is_drawn_from(found, said[..at])
-    invariant if has_floor { says(said[..at], :floor) }
+    invariant if found.has_floor { says(said[..at], :floor) }
 
     bearing = vocabulary.bearing(word) else bearing
     if vocabulary.is_filler(word) {
       if vocabulary.is_adjective(word) { found.has_adjective = true }
+      if word == "off" { found.clauses_with_off.add(clause) }
+      if word == "and" { clause += 1 }
+      owner = none
       continue
     }
 
     noun = vocabulary.noun(word) else fail unknown(word)
-    if found.spot is none and not has_floor { found.bearings.push(bearing) }
+    place = PlaceWord { noun, bearing, clause, owner, is_mess: vocabulary.is_mess(word) }
+    if noun is :room(_) | :spot(_) | :floor { found.places.push(place) }
+    owner = if noun is :room(room) { room } else { none }
+    if found.spot is none and not found.has_floor { found.bearings.push(bearing) }
     match noun {
       :item(item) => found.items.push_unique(item)
       :spot(spot) => {
-        // A mess on or off the mirror is one detail, but "the floor under the mirror" names two.
-        is_beside_floor = has_floor and spot.kind != :floor and bearing != :on and not has_off
-        if is_beside_floor or (found.spot is some(other) and other != spot) { fail one_at_a_time() }
-
+        has_other_spot = found.spot is some(other) and other != spot
+        if has_other_spot or found.has_floor_beside(place) { fail one_at_a_time() }
         found.spot = spot
       }
       :room(room) => found.rooms.push(room)
@@ -68,7 +78,7 @@ fn mentions(said: [Text], here: Room) -> Mentions {
         if word is not "up" | "down" { found.points_away = true }
       }
       :floor => {
-        has_floor = true
+        found.has_floor = true
         bearing = :near
       }
       :shoes => found.has_shoes = true
@@ -82,7 +92,7 @@ fn mentions(said: [Text], here: Room) -> Mentions {
   }
 
   // In "the hall floor", the room is only a part of the spot's name.
-  if has_floor and found.spot is none { found.spot = (found.rooms.last() else here).floor }
+  if found.has_floor and found.spot is none { found.spot = floor_meant(found.places, here) }
   found.rooms.retain(room => found.spot != room.floor)
   found
 }
