@@ -2,11 +2,31 @@ import ./actions { Refusal }
 import ./helpers { replay, word_for }
 import ./vocabulary
 
+pub fn vase_case() -> Game {
+  Game.new(Case { number: 1, incident: :breakage, script: [:go(:parlour), :hit(:vase, :poker)] })
+}
+
+// Its photographs show the parlour at 9:40, the study at 10:20 and the hall at 11:15.
+fn ming_case() -> Game { Game.new(cases.generate(12)) }
+
 // Returns the answer to the last line. The test fails if any line is refused.
 fn Game.type_in(edit self, lines: [Str]) -> Text {
   var answer = ""
   for line in lines { answer = @respond(line) }
   answer
+}
+
+fn Game.examine_every_room(edit self) {
+  for room in Room.all { _ = @type_in([room.name, "examine everything"]) }
+}
+
+// These three let misreadings.tests and camera.tests reach inside a game.
+
+// Returns the clues that one line makes, when it's typed in a room on the first day.
+pub fn clues_from(before: Game, room: Room, line: Str) -> List<Spot> {
+  var game = Game { ..before, phase: :today(room) }
+  _ = game.respond(line) catch _ { "" }
+  game.notes.clues
 }
 
 pub fn answer_to(edit game: Game, action: Action) -> Text { game.obey(:act(action)) }
@@ -16,16 +36,14 @@ pub fn day_of(game: Game) -> read Day {
   lived
 }
 
-pub fn vase_case() -> Game {
-  Game.new(Case { number: 1, incident: :breakage, script: [:go(:parlour), :hit(:vase, :poker)] })
-}
+// Whole cases
 
 test "every case is solved by typing its own day, with everything examined" {
   set_time_limit(120s)
   for number in 1..=cases.count {
     case = cases.generate(number)
     var game = Game.new(case)
-    for room in Room.all { _ = game.type_in([room.name, "examine everything"]) }
+    game.examine_every_room()
     expect game.notes.clues.size == Spot.all.size
     _ = game.respond("sleep")
     for action in case.script { _ = game.respond(commands.spell(action)) }
@@ -38,7 +56,7 @@ test "every case is solved by typing its own day, with all three photographs ope
   for number in 1..=cases.count {
     case = cases.generate(number)
     var game = Game.new(case)
-    for room in Room.all { _ = game.type_in([room.name, "examine everything"]) }
+    game.examine_every_room()
     _ = game.type_in(["x photo 1", "x photo 2", "x photo 3", "sleep"])
     for action in case.script { _ = game.respond(commands.spell(action)) }
     expect game.respond("finish").ends_with(
@@ -46,6 +64,38 @@ test "every case is solved by typing its own day, with all three photographs ope
     )
   }
 }
+
+// Returns the moments that a heading in the notes speaks of. One that sets no time by which it's
+// done with speaks of the whole day.
+fn moments_under(heading: Str, lived: Day) -> List<House> {
+  last = vocabulary.words(heading).last() else panic("a heading has words")
+  minutes = if last == "six" { some(hours.evening) } else { hours.parse(last) }
+  time = minutes else return lived.diary.map(event => event.house)
+  var moments: List<House> = [lived.house_at(hours.Time(time))]
+  if heading.starts_with("True now") { moments.push(House {}) }
+  moments
+}
+
+test "a case's own day meets every demand that the notes make at dawn" {
+  for number in 1..=500 {
+    case = cases.generate(number)
+    var game = Game.new(case), moments = List<House>()
+    game.examine_every_room()
+    for line in game.type_in(["x photo 1", "x photo 2", "x photo 3", "sleep", "notes"]).lines() {
+      demand = line.strip_prefix("  - ") else {
+        moments = moments_under(line, replay(case.script))
+        continue
+      }
+
+      for house in moments {
+        truths = [prose.inventory(house)] + Spot.all.map(spot => prose.detail(house, spot))
+        expect (number, demand, truths.has(demand)) == (number, demand, true)
+      }
+    }
+  }
+}
+
+// The first day
 
 test "walking and looking about make no clues, and give none away" {
   var game = vase_case()
@@ -67,11 +117,21 @@ test "a clue is examined from its own room" {
   expect game.respond("x vase").starts_with("The vase is smashed.") and game.notes.clues == [:vase]
 }
 
-// Returns the clues that one line makes, when it's typed in a room on the first day.
-pub fn clues_from(before: Game, room: Room, line: Str) -> List<Spot> {
-  var game = Game { ..before, phase: :today(room) }
-  _ = game.respond(line) catch _ { "" }
-  game.notes.clues
+test "just the unexamined traces shimmer, and the hint says when there are none left" (
+  number: cases.Number,
+) {
+  var game = Game.new(cases.generate(number))
+  for spot in Spot.all.filter(spot => game.notes.foreseen.trace(spot) != House {}.trace(spot)) {
+    expect game.respond("hint").starts_with("EXAMINE what shimmers")
+    expect game.respond(spot.room.name).cut_text("Tomorrow shimmers about").1 is some(names)
+      and names.contains(spot.noun)
+    expect not (game.type_in(["x {spot.noun}", "look"]).cut_text("shimmers").1 else "").contains(
+      spot.noun
+    )
+  }
+
+  for room in Room.all { expect not game.respond(room.name).contains("shimmers") }
+  expect game.respond("hint") == "Nothing shimmers any more. SLEEP when you're ready."
 }
 
 test "on the first day, every action but walking is refused" (action: Action, room: Room) {
@@ -82,6 +142,44 @@ test "on the first day, every action but walking is refused" (action: Action, ro
   } else {
     expect game.obey(:act(action)) fails Refusal { .. }
   }
+}
+
+// The second day
+
+test "examining tomorrow shows the present, and binds nothing" {
+  var game = vase_case()
+  expect game.type_in(["sleep", "east", "x vase"]) == "The vase is whole."
+  expect game.notes.clues.is_empty()
+}
+
+test "a refused line changes nothing, and tomorrow never changes the notebook" (
+  number: cases.Number,
+  lines: List<(vocabulary.Verb, manor.Item?, Spot?, Room?)>,
+  is_tomorrow: Bool,
+) {
+  var game = Game.new(cases.generate(number))
+  if is_tomorrow { _ = game.type_in(["x all", "sleep"]) }
+  for (verb, item, spot, room) in lines {
+    if game.is_over() { return }
+    before = copy game
+    line = "{word_for(verb)} {item?.name else ""} {spot?.noun else room?.name else ""}"
+    _ = game.respond(line) catch _ { expect game == before }
+    if before.phase is :tomorrow(_) { expect game.notes == before.notes }
+  }
+}
+
+test "the game remarks on clues as they're made and spoiled" {
+  var game = vase_case()
+  expect game.type_in(["x clock", "east", "x vase", "sleep", "stop clock"])
+    .contains("not how you saw the clock")
+  expect game.type_in(["east", "sing"]).contains("Just as you saw it: the vase")
+  expect game.respond("notes") == """
+    True now, and has to be true at six:
+      - The vase is smashed.
+    Has to come true by six:
+      - The clock is ticking.
+    """
+  expect game.type_in(["west", "wind clock"]).contains("Every clue holds")
 }
 
 test "a message counts whatever its capitals and punctuation, but not in other words or pigment" {
@@ -104,26 +202,6 @@ test "a message counts whatever its capitals and punctuation, but not in other w
   expect game.respond("finish").contains(verdict)
 }
 
-test "examining tomorrow shows the present, and binds nothing" {
-  var game = vase_case()
-  expect game.type_in(["sleep", "east", "x vase"]) == "The vase is whole."
-  expect game.notes.clues.is_empty()
-}
-
-test "the game remarks on clues as they're made and spoiled" {
-  var game = vase_case()
-  expect game.type_in(["x clock", "east", "x vase", "sleep", "stop clock"])
-    .contains("not how you saw the clock")
-  expect game.type_in(["east", "sing"]).contains("Just as you saw it: the vase")
-  expect game.respond("notes") == """
-    True now, and has to be true at six:
-      - The vase is smashed.
-    Has to come true by six:
-      - The clock is ticking.
-    """
-  expect game.type_in(["west", "wind clock"]).contains("Every clue holds")
-}
-
 test "undo takes back tomorrow's actions, but not today's clues" {
   var game = vase_case()
   expect game.type_in(["east", "x vase", "undo"]) fails Refusal { .. }
@@ -140,23 +218,6 @@ test "hints are about examined clues, and then warn of the cat" {
   expect game.type_in(["wind clock", "south", "take cat", "hint"]).contains("FINISH")
 }
 
-test "just the unexamined traces shimmer, and the hint says when there are none left" (
-  number: cases.Number,
-) {
-  var game = Game.new(cases.generate(number))
-  for spot in Spot.all.filter(spot => game.notes.foreseen.trace(spot) != House {}.trace(spot)) {
-    expect game.respond("hint").starts_with("EXAMINE what shimmers")
-    expect game.respond(spot.room.name).cut_text("Tomorrow shimmers about").1 is some(names)
-      and names.contains(spot.noun)
-    expect not (game.type_in(["x {spot.noun}", "look"]).cut_text("shimmers").1 else "").contains(
-      spot.noun
-    )
-  }
-
-  for room in Room.all { expect not game.respond(room.name).contains("shimmers") }
-  expect game.respond("hint") == "Nothing shimmers any more. SLEEP when you're ready."
-}
-
 test "there's no advice to finish once the day is over" {
   var game = vase_case()
   text = game.type_in(["east", "x vase", "sleep", "east", "wait until 5:55", "sing"])
@@ -170,24 +231,7 @@ test "the day ends by itself at six" {
   expect game.is_over()
 }
 
-test "a refused line changes nothing, and tomorrow never changes the notebook" (
-  number: cases.Number,
-  lines: List<(vocabulary.Verb, manor.Item?, Spot?, Room?)>,
-  is_tomorrow: Bool,
-) {
-  var game = Game.new(cases.generate(number))
-  if is_tomorrow { _ = game.type_in(["x all", "sleep"]) }
-  for (verb, item, spot, room) in lines {
-    if game.is_over() { return }
-    before = copy game
-    line = "{word_for(verb)} {item?.name else ""} {spot?.noun else room?.name else ""}"
-    _ = game.respond(line) catch _ { expect game == before }
-    if before.phase is :tomorrow(_) { expect game.notes == before.notes }
-  }
-}
-
-// Its photographs show the parlour at 9:40, the study at 10:20 and the hall at 11:15.
-fn ming_case() -> Game { Game.new(cases.generate(12)) }
+// Photographs
 
 const first_photo = """
   Photograph 1 shows you in the parlour at 9:40.
@@ -268,34 +312,4 @@ test "every clue isn't said to hold while a photograph is due, or has failed" {
   _ = game.type_in(["east", "x vase", "x photo 1", "sleep", "east"])
   _ = game.respond(each("look", "wait until 10:00"))
   expect game.respond("sing").ends_with("* Just as you saw it: the vase.")
-}
-
-// Returns the moments that a heading in the notes speaks of. One that sets no time by which it's
-// done with speaks of the whole day.
-fn moments_under(heading: Str, lived: Day) -> List<House> {
-  last = vocabulary.words(heading).last() else panic("a heading has words")
-  minutes = if last == "six" { some(hours.evening) } else { hours.parse(last) }
-  time = minutes else return lived.diary.map(event => event.house)
-  var moments: List<House> = [lived.house_at(hours.Time(time))]
-  if heading.starts_with("True now") { moments.push(House {}) }
-  moments
-}
-
-test "a case's own day meets every demand that the notes make at dawn" {
-  for number in 1..=500 {
-    case = cases.generate(number)
-    var game = Game.new(case), moments = List<House>()
-    for room in Room.all { _ = game.type_in([room.name, "x all"]) }
-    for line in game.type_in(["x photo 1", "x photo 2", "x photo 3", "sleep", "notes"]).lines() {
-      demand = line.strip_prefix("  - ") else {
-        moments = moments_under(line, replay(case.script))
-        continue
-      }
-
-      for house in moments {
-        truths = [prose.inventory(house)] + Spot.all.map(spot => prose.detail(house, spot))
-        expect (number, demand, truths.has(demand)) == (number, demand, true)
-      }
-    }
-  }
 }
