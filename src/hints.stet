@@ -28,7 +28,7 @@ pub fn for_tomorrow(notes: Notebook, lived: Day) -> Text {
   house = lived.house()
   cat_warning = cat.warning(notes, house)
   var time_warning: Text? = none
-  advice = if notes.photos_due(house).first() is some(photo) {
+  var hint = if notes.photos_due(house).first() is some(photo) {
     for_photo(photo, house)
   } else if next_clue(notes, house) is some(spot) {
     time_warning = ways.time_warning(house)
@@ -39,11 +39,11 @@ pub fn for_tomorrow(notes: Notebook, lived: Day) -> Text {
     "Every clue holds for now."
   }
 
-  advice + next_line(cat_warning) + next_line(time_warning)
-}
+  for warning in [cat_warning, time_warning] {
+    if warning is some(text) { hint.add("\n{text}") }
+  }
 
-fn next_line(warning: Text?) -> Text {
-  if warning is some(text) { "\n{text}" } else { "" }
+  hint
 }
 
 fn for_photo(photo: Photo, house: House) -> Text {
