@@ -44,6 +44,7 @@ pub fn parse(line: Str, house: House) -> Command {
 
   // These can't be taken back, so a line about anything else is never taken for one of them.
   claim if succeeds and result is :sleep | :finish | :quit { speaks_only_of_ending(line) }
+  claim if succeeds and result is :sleep | :finish | :quit { has_verb_for_ending(line) }
 
   said = vocabulary.words(line)
   first = said.first() else fail refusal("Type a command, or HELP.")

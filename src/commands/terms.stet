@@ -56,3 +56,10 @@ spec fn speaks_only_of_ending(line: Str) -> Bool {
   vocabulary.leading_verb(said) is some((_, size))
     and every word in said[size..] { word is "please" | "the" | "day" | "to" | "bed" | "sleep" }
 }
+
+spec fn has_verb_for_ending(line: Str) -> Bool {
+  said = vocabulary.words(line)
+  vocabulary.leading_verb(said) is some((verb, size))
+    and (verb is :sleep | :finish | :quit
+      or (verb == :go and said[size..] is ["to", "bed" | "sleep"]))
+}
