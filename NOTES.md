@@ -68,8 +68,9 @@
 - The action that reaches or passes a photograph's time says how it came out, and undoing that action makes it due again. `finish` counts as a wait until six, and the report may tell it as one, but only the report says how its photographs came out.
 - `notes`, and the list at dawn, end with the opened photographs in order: whole while due, and then just how each came out. Until each has come out right, nothing says that every clue holds or that tomorrow is free.
 
-### Hints on the second day
-- If a photograph has failed, a hint names the earliest and says to undo. Otherwise, while any is due, it lists what isn't yet true of the earliest.
+### Hints
+- On the first day, a hint speaks only of whether anything still shimmers.
+- On the second, if a photograph has failed, a hint names the earliest and says to undo. Otherwise, while any is due, it lists what isn't yet true of the earliest.
 - Once every opened photograph has come out right, a hint is about one unmet clue, with floors last, and after 5:10 it warns that time may run out. Following it may undo another clue that can be made again, such as a clean floor.
 - Unless a photograph has failed, a hint also warns if the cat is set to spoil a clue or an opened photograph. The first of these that fits gives its advice:
   - If he can't be reached before noon, it says to undo until there's time.
